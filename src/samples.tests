@@ -1,0 +1,72 @@
+// Generated walls for the other tests. The openings are placed first and measured afterward, so
+// the right answer is known without any of the program's code.
+import ./areas { Area }
+import ./elevations { RoughOpening }
+
+// All of these are in sixteenths of an inch.
+pub type Gap = Int where 0 <= it <= 1000
+pub type Side = Int where 1 <= it <= 1400
+
+pub data OpeningSketch {
+  gap_before: Gap,
+  width: Side,
+  height: Side,
+  sill: Gap?,  // A door has none.
+  has_left: Bool,
+  has_previous: Bool,
+  has_right: Bool,
+}
+
+pub data Sketch { openings: List<OpeningSketch>, last_gap: Gap, headroom: Gap }
+
+pub fn Sketch.rough_openings(self) -> List<RoughOpening> {
+  var found = List<RoughOpening>(), right = 0
+  for opening in @openings {
+    left = right + opening.gap_before
+    right = left + opening.width
+    bottom = opening.sill else 0
+    area = Area { left, right, bottom, top: bottom + opening.height }
+    found.push(RoughOpening { kind: if opening.sill is none { :door } else { :window }, area })
+  }
+
+  found
+}
+
+pub fn Sketch.length(self) -> Int {
+  max(1, @openings.sum(opening => opening.gap_before + opening.width) + @last_gap)
+}
+
+pub fn Sketch.height(self) -> Int {
+  (@rough_openings().map(opening => opening.area.top).max() else 1) + @headroom
+}
+
+// Whether each opening has an L or an R, or is linked to one that does.
+pub fn Sketch.is_located(self) -> Bool {
+  var is_anchored = true
+  for index, opening in @openings {
+    if index == 0 or not opening.has_previous {
+      if not is_anchored { return false }
+      is_anchored = false
+    }
+
+    if opening.has_left or opening.has_right { is_anchored = true }
+  }
+
+  is_anchored
+}
+
+fn spelled(length: Int) -> Text { "{length / 16}-{length % 16}/16" }
+
+pub fn Sketch.code(self) -> Text {
+  var code = "Sample: {spelled(@length())}x{spelled(@height())}"
+  for index, placed in @rough_openings() {
+    opening = @openings[index]
+    size = "{spelled(opening.width)}x{spelled(opening.height)}"
+    code += if opening.sill is some(sill) { " | W{size} S{spelled(sill)}" } else { " | D{size}" }
+    if opening.has_right { code += " R{spelled(@length() - placed.area.right)}" }
+    if opening.has_left { code += " L{spelled(placed.area.left)}" }
+    if opening.has_previous and index > 0 { code += " P{spelled(opening.gap_before)}" }
+  }
+
+  code
+}
