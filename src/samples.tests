@@ -3,6 +3,8 @@
 import ./areas { Area }
 import ./elevations { RoughOpening }
 
+pub const usual_rules: Str = embed "../examples/crew.rules"
+
 // All of these are in sixteenths of an inch.
 pub type Gap = Int where 0 <= it <= 1000
 pub type Side = Int where 1 <= it <= 1400

@@ -1,0 +1,108 @@
+// The crew's framing rules, and the file that they're written in.
+import ./lengths { Extent, in_inches }
+
+pub type Count = Int where 1 <= it <= 255
+
+pub data Rules {
+  spacing: Extent,  // between the centers of studs
+  lumber: Text,     // what everything but a header is cut from
+  thickness: Extent,
+  top_plates: Count,
+  longest_wall: Extent,
+  headers: List<HeaderRule>,
+} where spacing >= 2 * thickness
+
+// How to frame openings up to a width.
+pub data HeaderRule { widest: Extent, lumber: Text, depth: Extent, plies: Count, jacks: Count }
+
+// Returns the rule with the least reach that's enough for this width.
+pub fn Rules.header_for(self, width: Int) -> HeaderRule? {
+  claim (result is none) == @headers.all(rule => rule.widest < width)
+  claim if result is some(chosen) {
+    @headers.has(chosen) and chosen.widest >= width and every rule in @headers {
+      if rule.widest >= width { chosen.widest <= rule.widest }
+    }
+  }
+
+  @headers.filter(rule => rule.widest >= width).min_by(rule => rule.widest)
+}
+
+pub data BadRules { explanation: Text }
+
+// The rules that have been read so far.
+type Draft {
+  spacing: Extent? = none,
+  lumber: (Text, Extent)? = none,
+  top_plates: Count? = none,
+  longest_wall: Extent? = none,
+  headers: List<HeaderRule> = [],
+}
+
+// No rule has a default, since a wrong guess would be built.
+pub fn parse(text: Str) -> Rules {
+  var draft = Draft {}
+  for index, line in text.lines() {
+    if line.is_blank() or line.trim().starts_with("#") { continue }
+    draft.add(line) catch failure {
+      reason = match failure {
+        lengths.BadLength(bad) => bad.explanation()
+        BadRules(bad) => bad.explanation
+      }
+
+      fail BadRules { explanation: "line {index + 1}: {reason}" }
+    }
+  }
+
+  spacing = draft.spacing else fail missing("spacing 16")
+  (lumber, thickness) = draft.lumber else fail missing("lumber 2x4 thickness 1-1/2")
+  top_plates = draft.top_plates else fail missing("top-plates 2")
+  longest_wall = draft.longest_wall else fail missing("longest-wall 60'")
+
+  // Any closer, and a gap could be too wide while it had no room for another stud.
+  if spacing < 2 * thickness {
+    fail BadRules { explanation: "the spacing has to be at least twice the lumber's thickness" }
+  }
+
+  Rules { spacing, lumber, thickness, top_plates, longest_wall, headers: draft.headers }
+}
+
+fn missing(sample: Str) -> BadRules {
+  BadRules { explanation: "a line like `{sample}` is missing" }
+}
+
+fn Draft.add(edit self, line: Str) {
+  match line.words().list() {
+    ["spacing", length] => set_once(edit @spacing, lengths.parse_extent(length))
+    ["lumber", name, "thickness", length] =>
+      set_once(edit @lumber, (name, lengths.parse_extent(length)))
+    ["top-plates", count] => set_once(edit @top_plates, parse_count(count))
+    ["longest-wall", length] => set_once(edit @longest_wall, lengths.parse_extent(length))
+    ["header", "up-to", widest, "lumber", lumber, "depth", depth, "plies", plies, "jacks", jacks] =>
+      @add_header(HeaderRule {
+        widest: lengths.parse_extent(widest),
+        lumber,
+        depth: lengths.parse_extent(depth),
+        plies: parse_count(plies),
+        jacks: parse_count(jacks),
+      })
+    else => fail BadRules { explanation: "`{line.trim()}` isn't a rule" }
+  }
+}
+
+fn Draft.add_header(edit self, take header: HeaderRule) {
+  if @headers.any(other => other.widest == header.widest) {
+    fail BadRules { explanation: "there's already a header for {in_inches(header.widest)}" }
+  }
+
+  @headers.push(header)
+}
+
+fn set_once<T>(edit rule: T?, take value: T) {
+  if rule is not none { fail BadRules { explanation: "this rule was already given" } }
+  rule = value
+}
+
+fn parse_count(word: Str) -> Count {
+  if word.parse_digits(10) is some(number) and Count.of(number) is some(count) { return count }
+  fail BadRules { explanation: "`{word}` isn't a count from 1 to 255" }
+}

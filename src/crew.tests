@@ -1,0 +1,36 @@
+import ./samples { usual_rules }
+
+expect parse(usual_rules) == Rules {
+  spacing: 256,
+  lumber: "2x4",
+  thickness: 24,
+  top_plates: 2,
+  longest_wall: 11_520,
+  headers: [
+    HeaderRule { widest: 768, lumber: "2x6", depth: 88, plies: 2, jacks: 1 },
+    HeaderRule { widest: 1536, lumber: "2x10", depth: 148, plies: 2, jacks: 2 },
+  ],
+}
+
+test "a header is chosen by width, whatever the order of the lines" {
+  rules = parse("{usual_rules}header up-to 2' lumber 2x4 depth 3-1/2 plies 2 jacks 1")
+  expect [384, 385, 768, 769, 1537].map(width => rules.header_for(width)?.depth else 0)
+    == [56, 88, 88, 148, 0]
+}
+
+fn explanation(text: Str) -> Text {
+  _ = parse(text) catch bad { return bad.explanation }
+  "accepted"
+}
+
+test "bad rules are explained" {
+  expect explanation("") == "a line like `spacing 16` is missing"
+  expect explanation("\nspaceing 16") == "line 2: `spaceing 16` isn't a rule"
+  expect explanation("spacing 0") == "line 1: `0` has to be more than zero"
+  expect explanation("spacing 16\nspacing 24") == "line 2: this rule was already given"
+  expect explanation("top-plates 0") == "line 1: `0` isn't a count from 1 to 255"
+  expect explanation(usual_rules.replace("8'", "48")) == `line 8: there's already a header for 48"`
+  expect explanation(usual_rules.replace("spacing 16", "spacing 3")) == "accepted"
+  expect explanation(usual_rules.replace("spacing 16", "spacing 2-15/16"))
+    == "the spacing has to be at least twice the lumber's thickness"
+}
