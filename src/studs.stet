@@ -1,0 +1,72 @@
+// Spaces uprights along a stretch of wall. A position is that of an upright's left face.
+//
+// The layout is the row of positions that are centered on multiples of the crew's spacing, from the
+// wall's left end. Sheets of sheathing meet there, so every such position that's free gets a stud.
+import ./crew { Rules }
+
+// Whether a stretch fits exactly one upright, or else one at each end.
+pub fn has_room(from: Int, to: Int, rules: Rules) -> Bool {
+  to - from == rules.thickness or to - from >= 2 * rules.thickness
+}
+
+// Fills a stretch that needs an upright at each of its ends.
+pub fn including_ends(from: Int, to: Int, rules: Rules) -> List<Int> {
+  require has_room(from, to, rules)
+  claim stand_apart(result, from, to, rules)
+  claim result.has(from) and result.has(to - rules.thickness)
+  claim leave_no_gap(result, from, to, rules)
+
+  last = to - rules.thickness
+  if last == from { return [from] }
+  [from] + between(from + rules.thickness, last, rules) + [last]
+}
+
+// Fills a stretch that already has an upright on either side.
+pub fn between(from: Int, to: Int, rules: Rules) -> List<Int> {
+  claim stand_apart(result, from, to, rules)
+  claim leave_no_gap(result, from, to, rules)
+
+  widest_gap = rules.spacing - rules.thickness
+  last = to - rules.thickness
+  var positions = List<Int>(), edge = from
+  loop {
+    invariant from <= edge and (positions.is_empty() or edge <= to)
+    invariant stand_apart(positions, from, edge, rules)
+    invariant leave_no_gap(positions, from, edge, rules)
+
+    on_layout = next_on_layout(edge, rules)
+    if on_layout > last and to - edge <= widest_gap { return positions }
+
+    // If a neighbor takes up part of a layout position and leaves too wide a gap, the stud moves
+    // over to stand against that neighbor.
+    position = if on_layout - edge > widest_gap { edge } else { min(on_layout, last) }
+    positions.push(position)
+    edge = position + rules.thickness
+  }
+}
+
+// If the thickness is an odd number of sixteenths, the extra one is on the right of the center.
+fn next_on_layout(from: Int, rules: Rules) -> Int {
+  from + (-rules.thickness / 2 - from).floor_mod(rules.spacing)
+}
+
+// The uprights are within the stretch and in order, and no two overlap.
+pub spec fn stand_apart(positions: [Int], from: Int, to: Int, rules: Rules) -> Bool {
+  every position in positions { from <= position <= to - rules.thickness }
+    and every i in 0..positions.size {
+      every j in 0..i { positions[j] + rules.thickness <= positions[i] }
+    }
+}
+
+// Any part of the stretch that's wider than the gap between two layout studs has an upright in it.
+pub spec fn leave_no_gap(positions: [Int], from: Int, to: Int, rules: Rules) -> Bool {
+  every left: Int, right: Int {
+    if from <= left and right <= to and right - left > rules.spacing - rules.thickness {
+      has_upright(positions, left, right, rules)
+    }
+  }
+}
+
+pub spec fn has_upright(positions: [Int], left: Int, right: Int, rules: Rules) -> Bool {
+  any position in positions { left < position + rules.thickness and position < right }
+}
