@@ -1,0 +1,378 @@
+// Places every piece of a wall's lumber, by the crew's rules.
+//
+// From left to right, a wall alternates between solid stretches and openings. A stretch has a
+// full-height stud at each end, which is a king where it meets an opening. Between its two kings,
+// an opening has jacks that carry a header, a sill, and short studs called cripples.
+import ./areas { Area, is_within, overlap }
+import ./codes { Wall }
+import ./crew { Count, HeaderRule, Rules }
+import ./elevations { Elevation, RoughOpening }
+import ./lengths { in_feet, in_inches }
+import ./studs
+
+// A cut list has these in this order.
+pub table Role  | title: Str {
+  bottom_plate  | "bottom plate"
+  top_plate     | "top plate"
+  stud          | "stud"
+  king          | "king"
+  jack          | "jack"
+  header        | "header"
+  sill          | "sill"
+  cripple_above | "cripple above"
+  cripple_below | "cripple below"
+}
+
+// A piece with several plies is that many boards, one behind another.
+pub data Piece { role: Role, area: Area, lumber: Text, plies: Count = 1 }
+
+pub type Frame {
+  pub readonly elevation: Elevation,
+  pub readonly rules: Rules,
+  pub readonly pieces: List<Piece>,
+}
+  // Nothing passes through an opening, apart from the bottom plate across a doorway.
+  claim every piece in @pieces {
+    every opening in @elevation.openings {
+      if overlap(piece.area, opening.area) {
+        piece.role == :bottom_plate and opening.area.bottom == 0
+      }
+    }
+  }
+  // At any height, a space that's too wide for the crew's spacing runs into lumber or an opening.
+  claim every space: Area {
+    if is_on_wall(space, @elevation) and is_too_wide(space, @rules) {
+      meets_lumber(space, @pieces) or meets_opening(space, @elevation.openings)
+    }
+  }
+  // Every piece has a length, and none sticks out of the wall.
+  claim every piece in @pieces { is_on_wall(piece.area, @elevation) }
+
+spec fn is_on_wall(area: Area, elevation: Elevation) -> Bool {
+  0 <= area.left < area.right <= elevation.length
+    and 0 <= area.bottom < area.top <= elevation.height
+}
+
+// The centers of studs on either side of this space would be more than the spacing apart.
+spec fn is_too_wide(space: Area, rules: Rules) -> Bool {
+  space.right - space.left + rules.thickness > rules.spacing
+}
+
+spec fn meets_lumber(space: Area, pieces: [Piece]) -> Bool {
+  any piece in pieces { overlap(piece.area, space) }
+}
+
+spec fn meets_opening(space: Area, openings: [RoughOpening]) -> Bool {
+  any opening in openings { overlap(opening.area, space) }
+}
+
+spec fn stay_within(pieces: [Piece], region: Area) -> Bool {
+  every piece in pieces { is_within(piece.area, region) }
+}
+
+spec fn leave_no_gap(pieces: [Piece], region: Area, rules: Rules) -> Bool {
+  every space: Area {
+    if is_within(space, region) and is_too_wide(space, rules) { meets_lumber(space, pieces) }
+  }
+}
+
+// Why the crew's rules can't frame a wall. Each index is an opening's.
+pub type Problem =
+  | wall_too_long
+  | wall_too_short
+  | wall_too_low
+  | no_header(index: Int)
+  | no_room_for_header(index: Int, shortfall: Int)
+  | no_room_for_sill(index: Int)
+  | opening_too_small(index: Int)
+  | no_room_before(index: Int, shortfall: Int)
+  | no_room_after(index: Int, shortfall: Int)
+
+pub fn frame(elevation: Elevation, rules: Rules) -> Frame {
+  claim if succeeds { result.elevation == elevation and result.rules == rules }
+
+  if elevation.length > rules.longest_wall { fail Problem.wall_too_long }
+
+  // This is the space between the plates.
+  inside = Area {
+    left: 0,
+    right: elevation.length,
+    bottom: rules.thickness,
+    top: elevation.height - rules.top_plates * rules.thickness,
+  }
+
+  if inside.top <= inside.bottom { fail Problem.wall_too_low }
+
+  // The bottom plate runs across doorways, to hold the wall together until it stands.
+  bottom_plate = board(:bottom_plate, Area { ..inside, bottom: 0, top: inside.bottom }, rules)
+  middle = fill(inside, elevation, rules)
+  top = top_plates(Area { ..inside, bottom: inside.top, top: elevation.height }, rules)
+  prove every space: Area {
+    if is_on_wall(space, elevation) and is_too_wide(space, rules) {
+      meets_lumber(space, [bottom_plate] + middle + top) or meets_opening(space, elevation.openings)
+    }
+  } by {
+    prove if space.bottom < inside.bottom { overlap(bottom_plate.area, space) }
+    prove if space.top > inside.top {
+      meets_lumber(Area { ..space, bottom: max(space.bottom, inside.top) }, top)
+    }
+
+    prove if is_within(space, inside) {
+      meets_lumber(space, middle) or meets_opening(space, elevation.openings)
+    }
+  }
+
+  Frame { elevation, rules, pieces: [bottom_plate] + middle + top }
+}
+
+fn board(role: Role, area: Area, rules: Rules) -> Piece {
+  Piece { role, area, lumber: rules.lumber }
+}
+
+fn top_plates(region: Area, rules: Rules) -> List<Piece> {
+  require region.left < region.right and region.height() == rules.top_plates * rules.thickness
+  claim stay_within(result, region) and leave_no_gap(result, region, rules)
+
+  var pieces = List<Piece>(), bottom = region.bottom
+  for layer in 0..rules.top_plates {
+    invariant bottom == region.bottom + layer * rules.thickness
+    invariant stay_within(pieces, region)
+      and leave_no_gap(pieces, Area { ..region, top: bottom }, rules)
+
+    pieces.push(board(:top_plate, Area { ..region, bottom, top: bottom + rules.thickness }, rules))
+    bottom += rules.thickness
+  }
+
+  pieces
+}
+
+spec fn is_clear_of_plates(hole: Area, inside: Area) -> Bool {
+  hole.top <= inside.top and (hole.bottom <= 0 or inside.bottom <= hole.bottom)
+}
+
+spec fn is_filled(region: Area, pieces: [Piece], openings: [RoughOpening], rules: Rules) -> Bool {
+  stay_within(pieces, region)
+    and every piece in pieces { not meets_opening(piece.area, openings) }
+    and every space: Area {
+      if is_within(space, region) and is_too_wide(space, rules) {
+        meets_lumber(space, pieces) or meets_opening(space, openings)
+      }
+    }
+}
+
+// Returns everything between the plates.
+fn fill(inside: Area, elevation: Elevation, rules: Rules) -> List<Piece> {
+  require inside.left == 0 and 0 <= inside.bottom < inside.top
+  claim if succeeds { is_filled(inside, result, elevation.openings, rules) }
+  claim if succeeds {
+    every opening in elevation.openings { is_clear_of_plates(opening.area, inside) }
+  }
+
+  var pieces = List<Piece>(), edge = 0
+  for index, opening in elevation.openings {
+    invariant edge >= 0 and every done in elevation.openings[..index] {
+      done.area.right <= edge and is_clear_of_plates(done.area, inside)
+    }
+
+    invariant is_filled(Area { ..inside, right: edge }, pieces, elevation.openings[..index], rules)
+
+    header = rules.header_for(opening.area.width()) else fail Problem.no_header(index)
+    jacks_width = header.jacks * rules.thickness
+    bay = Area {
+      ..inside,
+      left: opening.area.left - jacks_width,
+      right: opening.area.right + jacks_width,
+    }
+
+    if not studs.has_room(edge, bay.left, rules) {
+      fail Problem.no_room_before(index, shortfall(bay.left - edge, rules))
+    }
+
+    pieces.append(solid_stretch(Area { ..inside, left: edge, right: bay.left }, inside, rules))
+    pieces.append(opening_frame(index, opening.area, bay, header, rules))
+    edge = bay.right
+  }
+
+  if not studs.has_room(edge, inside.right, rules) {
+    if elevation.openings.is_empty() { fail Problem.wall_too_short }
+    fail Problem.no_room_after(elevation.openings.size - 1, shortfall(inside.right - edge, rules))
+  }
+
+  pieces + solid_stretch(Area { ..inside, left: edge }, inside, rules)
+}
+
+// How much wider a stretch has to be, to fit exactly one stud or else two.
+fn shortfall(width: Int, rules: Rules) -> Int {
+  if width < rules.thickness { rules.thickness - width } else { 2 * rules.thickness - width }
+}
+
+fn solid_stretch(stretch: Area, inside: Area, rules: Rules) -> List<Piece> {
+  require stretch.bottom < stretch.top
+  claim stay_within(result, stretch)
+
+  // A space that's only partly in the stretch meets the stud at its end.
+  claim every space: Area {
+    if overlap(space, stretch) and is_too_wide(space, rules) { meets_lumber(space, result) }
+  }
+
+  positions = studs.including_ends(stretch.left, stretch.right, rules)
+  pieces = positions.map(left => {
+    is_king =
+      inside.left < left == stretch.left or left + rules.thickness == stretch.right < inside.right
+    upright(if is_king { :king } else { :stud }, left, stretch, rules)
+  })
+
+  prove every space: Area {
+    if overlap(space, stretch) and is_too_wide(space, rules) { meets_lumber(space, pieces) }
+  } by {
+    uprights_are_lumber(pieces, positions, stretch, rules)
+    prove any piece in pieces { piece.area.left == stretch.left }
+    prove any piece in pieces { piece.area.right == stretch.right }
+    prove if stretch.left <= space.left and space.right <= stretch.right {
+      meets_lumber(Area { ..stretch, left: space.left, right: space.right }, pieces)
+    }
+  }
+
+  pieces
+}
+
+// Fills the bay between an opening's kings, apart from the hole itself.
+fn opening_frame(
+  index: Int,
+  hole: Area,
+  bay: Area,
+  header: HeaderRule,
+  rules: Rules,
+) -> List<Piece> {
+  require 0 <= bay.bottom and hole.left < hole.right and hole.bottom < hole.top
+  require hole.left - bay.left == header.jacks * rules.thickness == bay.right - hole.right
+  claim if succeeds {
+    stay_within(result, bay)
+      and is_clear_of_plates(hole, bay)
+      and not meets_lumber(hole, result)
+      and every space: Area {
+        if is_within(space, bay) and is_too_wide(space, rules) {
+          meets_lumber(space, result) or overlap(space, hole)
+        }
+      }
+  }
+
+  if hole.top <= bay.bottom { fail Problem.opening_too_small(index) }
+  beam = Area { ..bay, bottom: hole.top, top: hole.top + header.depth }
+  if beam.top > bay.top { fail Problem.no_room_for_header(index, beam.top - bay.top) }
+
+  var pieces = jacks(Area { ..bay, right: hole.left, top: hole.top }, header.jacks, rules)
+  pieces.append(jacks(Area { ..bay, left: hole.right, top: hole.top }, header.jacks, rules))
+  pieces.push(Piece { role: :header, area: beam, lumber: header.lumber, plies: header.plies })
+  pieces.append(above_header(Area { ..bay, bottom: beam.top }, rules))
+  if hole.bottom > 0 {
+    pieces.append(below_window(index, Area { ..hole, bottom: bay.bottom, top: hole.bottom }, rules))
+  }
+
+  pieces
+}
+
+fn jacks(space: Area, count: Count, rules: Rules) -> List<Piece> {
+  require space.width() == count * rules.thickness and space.bottom < space.top
+  claim stay_within(result, space)
+  claim every other: Area {
+    if other.left < other.right and overlap(other, space) { meets_lumber(other, result) }
+  }
+
+  var pieces = List<Piece>()
+  for number in 0..count {
+    invariant stay_within(pieces, space)
+    invariant every other: Area {
+      if other.left < other.right
+          and overlap(other, space)
+          and number > 0
+          and other.left < space.left + number * rules.thickness {
+        meets_lumber(other, pieces)
+      }
+    }
+
+    pieces.push(upright(:jack, space.left + number * rules.thickness, space, rules))
+  }
+
+  pieces
+}
+
+fn above_header(space: Area, rules: Rules) -> List<Piece> {
+  require space.bottom <= space.top
+  claim stay_within(result, space) and leave_no_gap(result, space, rules)
+
+  if space.bottom == space.top { return [] }
+  positions = studs.between(space.left, space.right, rules)
+  cripples = positions.map(left => upright(:cripple_above, left, space, rules))
+  proof uprights_are_lumber(cripples, positions, space, rules)
+  cripples
+}
+
+// A sill rests on a cripple at each end, or else straight on the bottom plate.
+fn below_window(index: Int, space: Area, rules: Rules) -> List<Piece> {
+  require space.left < space.right
+  claim if succeeds {
+    stay_within(result, space) and leave_no_gap(result, space, rules)
+  }
+
+  under_sill = Area { ..space, top: space.top - rules.thickness }
+  if under_sill.top < under_sill.bottom { fail Problem.no_room_for_sill(index) }
+  sill = board(:sill, Area { ..space, bottom: under_sill.top }, rules)
+  if under_sill.top == under_sill.bottom { return [sill] }
+
+  if not studs.has_room(space.left, space.right, rules) { fail Problem.opening_too_small(index) }
+  positions = studs.including_ends(space.left, space.right, rules)
+  cripples = positions.map(left => upright(:cripple_below, left, under_sill, rules))
+  proof uprights_are_lumber(cripples, positions, under_sill, rules)
+  prove every other: Area {
+    if is_within(other, space) and is_too_wide(other, rules) {
+      meets_lumber(other, cripples) or overlap(sill.area, other)
+    }
+  }
+
+  cripples + [sill]
+}
+
+fn upright(role: Role, left: Int, space: Area, rules: Rules) -> Piece {
+  board(role, Area { ..space, left, right: left + rules.thickness }, rules)
+}
+
+proof fn uprights_are_lumber(pieces: [Piece], positions: [Int], row: Area, rules: Rules) {
+  require pieces.size == positions.size
+  require every i, left in positions {
+    area = pieces[i].area
+    area.left == left
+      and area.right == left + rules.thickness
+      and area.bottom == row.bottom
+      and area.top == row.top
+  }
+
+  require studs.leave_no_gap(positions, row.left, row.right, rules)
+  claim leave_no_gap(pieces, row, rules)
+
+  prove every space: Area {
+    if is_within(space, row) and is_too_wide(space, rules) { meets_lumber(space, pieces) }
+  } by {
+    prove studs.has_upright(positions, space.left, space.right, rules)
+  }
+}
+
+pub fn Problem.explanation(self, wall: Wall, rules: Rules) -> Text {
+  match self {
+    :wall_too_long => "the crew's longest wall is {in_feet(rules.longest_wall)}"
+    :wall_too_short => "the wall is too short for a stud at each end"
+    :wall_too_low => "the wall is too low for studs between its plates"
+    :no_header(index) => "the crew's rules have no header as wide as {wall.opening_name(index)}"
+    :no_room_for_header(index, more) => "the header of {wall.opening_name(index)} needs {in_inches(more)} more room below the top plate"
+    :no_room_for_sill(index) => "the sill of {wall.opening_name(index)} has to be at least {in_inches(2 * rules.thickness)} high"
+    :opening_too_small(index) => "{wall.opening_name(index)} is too small to frame"
+    :no_room_before(0, more) => crowding(wall.opening_name(0), more, "the wall's left end")
+    :no_room_before(index, more) =>
+      crowding(wall.opening_name(index), more, wall.opening_name(index - 1))
+    :no_room_after(index, more) => crowding(wall.opening_name(index), more, "the wall's right end")
+  }
+}
+
+fn crowding(opening: Str, more: Int, neighbor: Str) -> Text {
+  "for its jacks and king to fit, {opening} has to be {in_inches(more)} farther from {neighbor}"
+}
