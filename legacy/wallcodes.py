@@ -136,7 +136,7 @@ def _read_opening(text):
 def _read_wall(code):
     name, _, rest = code.partition(":")
     name = name.strip(BLANKS)
-    if not name:
+    if not name or name.isspace():
         raise CodeError("no name")
 
     size, *openings = (part.strip(BLANKS) for part in rest.split("|"))

@@ -1,0 +1,104 @@
+// These tests call the real Python, apart from the answers that they set themselves.
+import glue
+import ./areas { Area }
+import ./samples { Sketch, usual_rules }
+
+// Returns the rewritten code, or the explanation.
+fn outcome(code: Str) -> Text {
+  rules = crew.parse(usual_rules)
+  work_out(code, rules).rewritten_code catch refusal { refusal.explanation }
+}
+
+expect outcome("Café wall:192x97-2/16|D38x82-1/2 L24|W36x48 R46 P4' S34-1/2")
+  == `Café wall: 16'x8'1-1/8" | D3'2"x6'10-1/2" L2' | W3'x4' S2'10-1/2" P4' R3'10"`
+
+const one_door = "A: 96x96 | D30x80 L10"
+
+test "a wall is refused if the old reader differs in any way" {
+  door = RoughOpening { kind: :door, area: Area { left: 160, right: 640, bottom: 0, top: 1280 } }
+  var wrong = door
+  match each(0..5) {
+    0 => wrong.area.left += 1
+    1 => wrong.area.right += 1
+    2 => wrong.area.bottom += 1
+    3 => wrong.area.top += 1
+    else => wrong.kind = :window
+  }
+
+  OldTools.read_dimensions.answer_next([door])
+  expect outcome(one_door) == `A: 8'x8' | D2'6"x6'8" L10"`
+  OldTools.read_dimensions.answer_next([wrong])
+  expect outcome(one_door) == "the old reader disagrees about door 1"
+  OldTools.read_dimensions.answer_next([door, wrong])
+  expect outcome(one_door) == "the old reader finds 2 openings, and not 1"
+}
+
+test "a wall is refused if the old writer changes it" {
+  OldTools.write_code.answer_next("A: 96x96")
+  expect outcome(one_door) == "the old writer changes this wall to `A: 96x96`"
+  OldTools.write_code.answer_next(": 96x96")
+  expect outcome(one_door) == "the old writer's code can't be read: the wall has no name"
+}
+
+type BrokenTools { can_read: Bool }
+
+BrokenTools is OldTools {
+  fn read_dimensions(self, _code: Str) -> List<RoughOpening> {
+    if not @can_read { fail glue.LibraryError { message: "no" } }
+    []
+  }
+
+  fn write_code(self, _wall: Wall) -> Text { fail glue.LibraryError { message: "no" } }
+}
+
+test "a wall is refused if an old tool fails" {
+  with OldTools = BrokenTools { can_read: false } {
+    expect outcome("A: 96x96") == "the old reader refuses this code: no"
+  }
+
+  with OldTools = BrokenTools { can_read: true } {
+    expect outcome("A: 96x96") == "the old writer refuses this wall: no"
+  }
+}
+
+test "the old tools read and rewrite any real wall" (sketch: Sketch) {
+  rewritten = rewrite(codes.parse(sketch.code()))
+  for code in [sketch.code(), rewritten] {
+    if sketch.is_located() {
+      expect OldTools.read_dimensions(code) == sketch.rough_openings()
+    } else {
+      expect OldTools.read_dimensions(code) fails glue.LibraryError { .. }
+    }
+  }
+}
+
+fn expect_readers_agree(code: Str) {
+  wall = codes.parse(code) catch _ {
+    expect OldTools.read_dimensions(code) fails glue.LibraryError { .. }
+    return
+  }
+
+  elevation = elevations.resolve(wall) catch problem {
+    // The other problems are about whether the openings fit, which the old reader doesn't ask.
+    if problem is :disagreement(_, _, _) | :no_previous | :unlocated(_) {
+      expect OldTools.read_dimensions(code) fails glue.LibraryError { .. }
+    }
+
+    return
+  }
+
+  expect OldTools.read_dimensions(code) == elevation.openings
+}
+
+test "after any slip of one key, both readers agree, and there's a frame or an explanation" {
+  code = `A: 16'x8'-1-1/8" | D38x82-1/2 L2' | W3'x48 S34-1/2 P4'1/2" R45-8/16`
+  keys = `0129'"-/x|: DWSLPR.é٣`.char_list().map(key => "{key}") + ["", "\t", "\x0b", "\u{a0}"]
+  for at in 0..code.size {
+    for key in keys {
+      for slipped in ["{code[..at]}{key}{code[at..]}", "{code[..at]}{key}{code[at + 1..]}"] {
+        expect_readers_agree(slipped)
+        expect not outcome(slipped).starts_with("the old")
+      }
+    }
+  }
+}
