@@ -11,16 +11,16 @@ import ./lengths { in_feet, in_inches }
 import ./studs
 
 // A cut list has these in this order.
-pub table Role  | title: Str {
-  bottom_plate  | "bottom plate"
-  top_plate     | "top plate"
-  stud          | "stud"
-  king          | "king"
-  jack          | "jack"
-  header        | "header"
-  sill          | "sill"
-  cripple_above | "cripple above"
-  cripple_below | "cripple below"
+pub table Role  | title: Str      | is_upright: Bool {
+  bottom_plate  | "bottom plate"  | false
+  top_plate     | "top plate"     | false
+  stud          | "stud"          | true
+  king          | "king"          | true
+  jack          | "jack"          | true
+  header        | "header"        | false
+  sill          | "sill"          | false
+  cripple_above | "cripple above" | true
+  cripple_below | "cripple below" | true
 }
 
 // A piece with several plies is that many boards, one behind another.
