@@ -1,0 +1,63 @@
+// Writes the sheet that a volunteer takes to the saw and the plates.
+import printf
+import unicode
+import ./cuts { CutList }
+import ./frames { Piece }
+import ./lengths { in_feet, in_inches }
+import ./walls { CheckedWall }
+
+pub fn wall_sheet(checked: CheckedWall) -> Text {
+  var cut_list = CutList.new()
+  cut_list.add(checked.frame.pieces)
+
+  var sections: List<Text> = [plain_line(checked.rewritten_code)]
+  if not checked.wall.openings.is_empty() { sections.push(openings_section(checked)) }
+  sections.push(marks_section(checked.frame.pieces))
+  sections.push(cuts_section(cut_list))
+  sections.join("\n")
+}
+
+// Text from a plan may have control characters, which a terminal would act on.
+pub fn plain_line(text: Str) -> Text { "{printf.replace_control_chars(text)}\n" }
+
+fn openings_section(checked: CheckedWall) -> Text {
+  var rows: List<List<Text>> = [["", "left", "right", "bottom", "top"]]
+  for index, opening in checked.frame.elevation.openings {
+    area = opening.area
+    edges = [area.left, area.right, area.bottom, area.top].map(edge => in_inches(edge))
+    rows.push([checked.wall.opening_name(index)] + edges)
+  }
+
+  section("Rough openings, which the old reader agrees with", rows)
+}
+
+fn marks_section(pieces: [Piece]) -> Text {
+  uprights = pieces.filter(piece => piece.role.is_upright).sorted_by(piece => piece.area.left)
+  var rows = List<List<Text>>()
+  for mark, standing in uprights.group_by(piece => piece.area.left) {
+    rows.push([in_inches(mark), in_feet(mark), standing.map(piece => piece.role.title).join(", ")])
+  }
+
+  section("Tape marks: hook the left end, and stand each piece to the right of its mark", rows)
+}
+
+pub fn cuts_section(cut_list: CutList) -> Text {
+  var rows = List<List<Text>>()
+  for (cut, quantity) in cut_list.rows() {
+    rows.push([
+      "{quantity}",
+      cut.lumber,
+      in_inches(cut.length),
+      in_feet(cut.length),
+      cut.role.title,
+    ])
+  }
+
+  section("Cut list", rows)
+}
+
+fn section(title: Str, rows: [List<Text>]) -> Text {
+  var text = "{title}\n"
+  for line in unicode.format_table(rows, []).lines() { text.add("  {line}\n") }
+  text
+}

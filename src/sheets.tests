@@ -1,0 +1,40 @@
+import ./crew
+import ./samples { usual_rules }
+
+fn sheet(code: Str) -> Text { wall_sheet(walls.work_out(code, crew.parse(usual_rules))) }
+
+expect sheet("Bath: 64x97-1/8 | W24x40 S40 L20") == """
+  Bath: 5'4"x8'1-1/8" | W2'x3'4" S3'4" L1'8"
+
+  Rough openings, which the old reader agrees with
+              left  right  bottom  top
+    window 1  20"   44"    40"     80"
+
+  Tape marks: hook the left end, and stand each piece to the right of its mark
+    0"       0"         stud
+    15-1/4"  1'3-1/4"   stud
+    17"      1'5"       king
+    18-1/2"  1'6-1/2"   jack
+    20"      1'8"       cripple below
+    31-1/4"  2'7-1/4"   cripple above, cripple below
+    42-1/2"  3'6-1/2"   cripple below
+    44"      3'8"       jack
+    45-1/2"  3'9-1/2"   king
+    47-1/4"  3'11-1/4"  stud
+    62-1/2"  5'2-1/2"   stud
+
+  Cut list
+    1  2x4  64"      5'4"      bottom plate
+    2  2x4  64"      5'4"      top plate
+    4  2x4  92-5/8"  7'8-5/8"  stud
+    2  2x4  92-5/8"  7'8-5/8"  king
+    2  2x4  78-1/2"  6'6-1/2"  jack
+    2  2x6  27"      2'3"      header
+    1  2x4  24"      2'        sill
+    1  2x4  8-5/8"   8-5/8"    cripple above
+    3  2x4  37"      3'1"      cripple below
+
+  """
+
+expect not sheet("Plain: 32x96").contains("openings")
+expect sheet("A\x1b[2J: 32x96").starts_with("A\u{fffd}[2J: ")
