@@ -1,0 +1,106 @@
+#!/usr/bin/env python3
+"""Runs the built program on a large plan from the old writer, and checks the printed sheets."""
+
+import os
+import random
+import re
+import subprocess
+import sys
+from collections import Counter
+from fractions import Fraction
+from itertools import pairwise
+from pathlib import Path
+
+PROJECT = Path(__file__).resolve().parent.parent
+sys.dont_write_bytecode = True
+sys.path.insert(0, str(PROJECT / "legacy"))
+
+from wallcodes import Opening, Wall, read_dimensions, read_length, write_code
+
+WALLS = 2000
+SPACING, THICKNESS = 16, Fraction(3, 2)  # as in examples/crew.rules
+
+rng = random.Random(1)
+
+
+def inches(low, high):
+    return Fraction(rng.randint(16 * low, 16 * high), 16)
+
+
+def random_wall(number):
+    openings, edge = [], 0
+    for _ in range(rng.randint(0, 4)):
+        gap, width = inches(9, 60), inches(12, 96)
+        place = {"P": gap} if openings else {"L": gap}
+        if rng.random() < 0.5:
+            openings.append(Opening("D", width, inches(78, 82), place))
+        else:
+            openings.append(Opening("W", width, inches(12, 40), place | {"S": inches(12, 42)}))
+        edge += gap + width
+
+    last_gap = inches(6, 60)
+    if openings:
+        openings[-1].measurements["R"] = last_gap
+        if rng.random() < 0.5:
+            del openings[0].measurements["L"]
+    return Wall(f"Wall {number}", edge + last_gap, inches(96, 120), openings)
+
+
+def rows(sheet, title):
+    section = sheet[sheet.index(title):].split("\n\n")[0]
+    return [re.split(r"  +", line.strip()) for line in section.splitlines()[1:]]
+
+
+def read_both(in_inches, in_feet):
+    assert read_length(in_inches) == read_length(in_feet), (in_inches, in_feet)
+    return read_length(in_inches)
+
+
+def read_cuts(sheet):
+    return Counter({
+        (role, lumber, read_both(*length)): int(quantity)
+        for quantity, lumber, *length, role in rows(sheet, "Cut list")
+    })
+
+
+def check_sheet(wall, sheet):
+    code = write_code(wall)
+    assert sheet.startswith(code + "\n"), sheet
+    marks = [
+        (read_both(*mark), role)
+        for *mark, roles in rows(sheet, "Tape marks")
+        for role in roles.split(", ")
+    ]
+
+    under_top_plate = [at for at, role in marks if role in ("stud", "king", "cripple above")]
+    assert under_top_plate[0] == 0 and under_top_plate[-1] == wall.length - THICKNESS, sheet
+    assert all(THICKNESS <= b - a <= SPACING for a, b in pairwise(under_top_plate)), sheet
+
+    tall = [at for at, role in marks if role in ("stud", "king", "jack")]
+    for opening in read_dimensions(code):
+        assert not any(opening.left - THICKNESS < at < opening.right for at in tall), sheet
+        assert {(opening.left - THICKNESS, "jack"), (opening.right, "jack")} <= set(marks), sheet
+
+    expected = Counter(role for _, role in marks) + Counter({
+        "bottom plate": 1,
+        "top plate": 2,
+        "header": 2 * len(wall.openings),
+        "sill": sum(opening.kind == "W" for opening in wall.openings),
+    })
+    assert Counter(role for role, _, _ in read_cuts(sheet).elements()) == expected, sheet
+
+
+walls = [random_wall(number) for number in range(WALLS)]
+output = subprocess.check_output(
+    [os.environ["PROGRAM"], "--rules", PROJECT / "examples/crew.rules"],
+    input="\n".join(write_code(wall) for wall in walls),
+    text=True,
+)
+
+_, *sheets, total = re.split(r"^== .* ==\n", output, flags=re.MULTILINE)
+added_up = Counter()
+for wall, sheet in zip(walls, sheets, strict=True):
+    check_sheet(wall, sheet)
+    added_up.update(read_cuts(sheet))
+
+assert read_cuts(total) == added_up
