@@ -133,12 +133,12 @@ fn left_edges(wall: Wall) -> List<Int> {
 
   var edges = List.filled(known.size, 0)
   for index in reverse 0..known.size {
-    invariant edges.size == known.size
     invariant every i in index..known.size { suits_ends(wall, wall.openings[i], edges[i]) }
     invariant every i in index..known.size {
       if known[i] is some(left) { edges[i] == left }
     }
 
+    // Every P to the right of here is already true.
     invariant every i in index + 1..known.size { is_linked(wall, edges, i) }
 
     if known[index] is some(left) {

@@ -112,13 +112,8 @@ pub fn frame(elevation: Elevation, rules: Rules) -> Frame {
       meets_lumber(space, [bottom_plate] + middle + top) or meets_opening(space, elevation.openings)
     }
   } by {
-    prove if space.bottom < inside.bottom { overlap(bottom_plate.area, space) }
     prove if space.top > inside.top {
       meets_lumber(Area { ..space, bottom: max(space.bottom, inside.top) }, top)
-    }
-
-    prove if is_within(space, inside) {
-      meets_lumber(space, middle) or meets_opening(space, elevation.openings)
     }
   }
 
@@ -226,8 +221,6 @@ fn solid_stretch(stretch: Area, inside: Area, rules: Rules) -> List<Piece> {
     if overlap(space, stretch) and is_too_wide(space, rules) { meets_lumber(space, pieces) }
   } by {
     uprights_are_lumber(pieces, positions, stretch, rules)
-    prove any piece in pieces { piece.area.left == stretch.left }
-    prove any piece in pieces { piece.area.right == stretch.right }
     prove if stretch.left <= space.left and space.right <= stretch.right {
       meets_lumber(Area { ..stretch, left: space.left, right: space.right }, pieces)
     }
@@ -324,11 +317,6 @@ fn below_window(index: Int, space: Area, rules: Rules) -> List<Piece> {
   positions = studs.including_ends(space.left, space.right, rules)
   cripples = positions.map(left => upright(:cripple_below, left, under_sill, rules))
   proof uprights_are_lumber(cripples, positions, under_sill, rules)
-  prove every other: Area {
-    if is_within(other, space) and is_too_wide(other, rules) {
-      meets_lumber(other, cripples) or overlap(sill.area, other)
-    }
-  }
 
   cripples + [sill]
 }
