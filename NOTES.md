@@ -18,3 +18,20 @@
 5. The cut list has every board of the wall, at its length, and no others.
 6. A wall gets a cut list only if the old reader agrees about every opening, and its rewritten code
    means the same wall.
+
+## Other rules
+- Openings that overlap, are listed out of order or run past the wall are contradictions too.
+- A fraction has to be less than 1, and the inches after feet less than 12, to catch slips like 11/2.
+- A stud that's pushed off the layout by another upright stands against it, or is left out if the
+  spacing holds without it.
+- If the lumber is an odd number of sixteenths thick, the extra one is right of the layout's center.
+- The spacing has to be at least twice the lumber's thickness.
+- Two openings share a king, or a king is the wall's end, only if exactly one stud fits there. A
+  space between one and two studs wide is refused, since it would need a shim.
+- A header sits straight on its opening, and any space above it gets cripples, however short.
+- A sill has a cripple under each end, unless it lies on the bottom plate. A window with `S0` is
+  framed like a door.
+- There's no extra lumber for corners, partitions or lapped top plates, and none for saw cuts.
+- Two walls may have the same name, and both count in the total.
+- The total is printed only if at least two walls were framed.
+- To keep arithmetic exact, a length is at most 2^50 sixteenths, and a count in the rules at most 255.
