@@ -64,10 +64,10 @@ For every wall that's framed, under any rules:
 - No piece sticks out of the wall.
 - Every measurement that was read is exactly true of the framed wall. So a wall whose measurements
   contradict each other is never framed.
-- The old reader was given the same code, and returned the same openings.
 - A cut list counts exactly the pieces that it's given, by role, lumber and length.
 
-**Checked on every run:** the rewritten code reads back as the same wall.
+**Checked on every run:** the old reader finds the same openings (it's proved that no framed wall
+skips this), and the rewritten code reads back as the same wall.
 
 **Only tested:** reading and writing lengths, which are whole numbers of sixteenths throughout;
 reading codes and rules; that a good wall isn't refused; that studs fall on the layout, openings get
