@@ -12,11 +12,16 @@ pub type CheckedWall {
   pub readonly rewritten_code: Text,
 }
   claim is_described_by(@frame.elevation, @wall)
+  // The rewritten code means the same wall.
+  claim codes.parse(@rewritten_code) returns reread and reread == @wall
 
 pub data Refusal { explanation: Text }
 
 pub fn work_out(code: Str, rules: Rules) -> CheckedWall {
-  claim if succeeds { result.frame.rules == rules }
+  // It's the wall that this code was read as, framed by these rules.
+  claim if succeeds {
+    result.wall == codes.parse(code) and result.frame.rules == rules
+  }
 
   // The old reader was given the same code, and found the same openings.
   claim if succeeds {

@@ -40,6 +40,18 @@ test "a wall is refused if the old writer changes it" {
   expect outcome(one_door) == "the old writer's code can't be read: the wall has no name"
 }
 
+test "the old writer can't change a name or a measurement, however slightly" {
+  changed = each(
+    "B: 96x96 | D30x80 L10",
+    "A: 96x96-1/16 | D30x80 L10",
+    "A: 96x96 | D30x80 R56",
+    "A: 96x96 | W30x80 S0 L10",
+  )
+
+  OldTools.write_code.answer_next(changed)
+  expect outcome(one_door) == "the old writer changes this wall to `{changed}`"
+}
+
 type BrokenTools { can_read: Bool }
 
 BrokenTools is OldTools {
