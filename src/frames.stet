@@ -4,6 +4,7 @@
 // full-height stud at each end, which is a king where it meets an opening. Between its two kings,
 // an opening has jacks that carry a header, a sill, and short studs called cripples.
 import ./areas { Area, is_within, overlap }
+import ./carpentry { has_right_lumber, is_header, is_plain_board }
 import ./codes { Wall }
 import ./crew { Count, HeaderRule, Rules }
 import ./elevations { Elevation, RoughOpening }
@@ -47,6 +48,8 @@ pub type Frame {
   }
   // Every piece has a length, and none sticks out of the wall.
   claim every piece in @pieces { is_on_wall(piece.area, @elevation) }
+  // Every piece has the lumber, the plies and the thickness or depth that the rules give it.
+  claim every piece in @pieces { has_right_lumber(piece, @elevation.openings, @rules) }
 
 spec fn is_on_wall(area: Area, elevation: Elevation) -> Bool {
   0 <= area.left < area.right <= elevation.length
@@ -68,6 +71,10 @@ spec fn meets_opening(space: Area, openings: [RoughOpening]) -> Bool {
 
 spec fn stay_within(pieces: [Piece], region: Area) -> Bool {
   every piece in pieces { is_within(piece.area, region) }
+}
+
+spec fn are_plain_boards(pieces: [Piece], rules: Rules) -> Bool {
+  every piece in pieces { is_plain_board(piece, rules) }
 }
 
 spec fn leave_no_gap(pieces: [Piece], region: Area, rules: Rules) -> Bool {
@@ -127,6 +134,7 @@ fn board(role: Role, area: Area, rules: Rules) -> Piece {
 fn top_plates(region: Area, rules: Rules) -> List<Piece> {
   require region.left < region.right and region.height() == rules.top_plates * rules.thickness
   claim stay_within(result, region) and leave_no_gap(result, region, rules)
+  claim are_plain_boards(result, rules)
 
   var pieces = List<Piece>(), bottom = region.bottom
   for layer in 0..rules.top_plates {
@@ -163,6 +171,10 @@ fn fill(inside: Area, elevation: Elevation, rules: Rules) -> List<Piece> {
     every opening in elevation.openings { is_clear_of_plates(opening.area, inside) }
   }
 
+  claim if succeeds {
+    every piece in result { has_right_lumber(piece, elevation.openings, rules) }
+  }
+
   var pieces = List<Piece>(), edge = 0
   for index, opening in elevation.openings {
     invariant edge >= 0 and every done in elevation.openings[..index] {
@@ -170,6 +182,7 @@ fn fill(inside: Area, elevation: Elevation, rules: Rules) -> List<Piece> {
     }
 
     invariant is_filled(Area { ..inside, right: edge }, pieces, elevation.openings[..index], rules)
+    invariant every piece in pieces { has_right_lumber(piece, elevation.openings, rules) }
 
     header = rules.header_for(opening.area.width()) else fail Problem.no_header(index)
     jacks_width = header.jacks * rules.thickness
@@ -204,6 +217,7 @@ fn shortfall(width: Int, rules: Rules) -> Int {
 fn solid_stretch(stretch: Area, inside: Area, rules: Rules) -> List<Piece> {
   require stretch.bottom < stretch.top
   claim stay_within(result, stretch)
+  claim are_plain_boards(result, rules)
 
   // A space that's only partly in the stretch meets the stud at its end.
   claim every space: Area {
@@ -250,6 +264,12 @@ fn opening_frame(
       }
   }
 
+  claim if succeeds {
+    every piece in result {
+      is_plain_board(piece, rules) or is_header(piece, hole, header, rules)
+    }
+  }
+
   if hole.top <= bay.bottom { fail Problem.opening_too_small(index) }
   beam = Area { ..bay, bottom: hole.top, top: hole.top + header.depth }
   if beam.top > bay.top { fail Problem.no_room_for_header(index, beam.top - bay.top) }
@@ -268,6 +288,7 @@ fn opening_frame(
 fn jacks(space: Area, count: Count, rules: Rules) -> List<Piece> {
   require space.width() == count * rules.thickness and space.bottom < space.top
   claim stay_within(result, space)
+  claim are_plain_boards(result, rules)
   claim every other: Area {
     if other.left < other.right and overlap(other, space) { meets_lumber(other, result) }
   }
@@ -293,6 +314,7 @@ fn jacks(space: Area, count: Count, rules: Rules) -> List<Piece> {
 fn above_header(space: Area, rules: Rules) -> List<Piece> {
   require space.bottom <= space.top
   claim stay_within(result, space) and leave_no_gap(result, space, rules)
+  claim are_plain_boards(result, rules)
 
   if space.bottom == space.top { return [] }
   positions = studs.between(space.left, space.right, rules)
@@ -307,6 +329,8 @@ fn below_window(index: Int, space: Area, rules: Rules) -> List<Piece> {
   claim if succeeds {
     stay_within(result, space) and leave_no_gap(result, space, rules)
   }
+
+  claim if succeeds { are_plain_boards(result, rules) }
 
   under_sill = Area { ..space, top: space.top - rules.thickness }
   if under_sill.top < under_sill.bottom { fail Problem.no_room_for_sill(index) }
