@@ -50,6 +50,8 @@ pub type Frame {
   claim every piece in @pieces { is_on_wall(piece.area, @elevation) }
   // Every piece has the lumber, the plies and the thickness or depth that the rules give it.
   claim every piece in @pieces { has_right_lumber(piece, @elevation.openings, @rules) }
+  // No two pieces overlap, so none is there twice.
+  claim lie_apart(@pieces)
 
 spec fn is_on_wall(area: Area, elevation: Elevation) -> Bool {
   0 <= area.left < area.right <= elevation.length
@@ -71,6 +73,12 @@ spec fn meets_opening(space: Area, openings: [RoughOpening]) -> Bool {
 
 spec fn stay_within(pieces: [Piece], region: Area) -> Bool {
   every piece in pieces { is_within(piece.area, region) }
+}
+
+spec fn lie_apart(pieces: [Piece]) -> Bool {
+  every i in 0..pieces.size {
+    every j in 0..i { not overlap(pieces[j].area, pieces[i].area) }
+  }
 }
 
 spec fn are_plain_boards(pieces: [Piece], rules: Rules) -> Bool {
@@ -134,13 +142,13 @@ fn board(role: Role, area: Area, rules: Rules) -> Piece {
 fn top_plates(region: Area, rules: Rules) -> List<Piece> {
   require region.left < region.right and region.height() == rules.top_plates * rules.thickness
   claim stay_within(result, region) and leave_no_gap(result, region, rules)
-  claim are_plain_boards(result, rules)
+  claim are_plain_boards(result, rules) and lie_apart(result)
 
   var pieces = List<Piece>(), bottom = region.bottom
   for layer in 0..rules.top_plates {
     invariant bottom == region.bottom + layer * rules.thickness
-    invariant stay_within(pieces, region)
-      and leave_no_gap(pieces, Area { ..region, top: bottom }, rules)
+    invariant stay_within(pieces, Area { ..region, top: bottom }) and lie_apart(pieces)
+    invariant leave_no_gap(pieces, Area { ..region, top: bottom }, rules)
 
     pieces.push(board(:top_plate, Area { ..region, bottom, top: bottom + rules.thickness }, rules))
     bottom += rules.thickness
@@ -155,6 +163,7 @@ spec fn is_clear_of_plates(hole: Area, inside: Area) -> Bool {
 
 spec fn is_filled(region: Area, pieces: [Piece], openings: [RoughOpening], rules: Rules) -> Bool {
   stay_within(pieces, region)
+    and lie_apart(pieces)
     and every piece in pieces { not meets_opening(piece.area, openings) }
     and every space: Area {
       if is_within(space, region) and is_too_wide(space, rules) {
@@ -217,7 +226,7 @@ fn shortfall(width: Int, rules: Rules) -> Int {
 fn solid_stretch(stretch: Area, inside: Area, rules: Rules) -> List<Piece> {
   require stretch.bottom < stretch.top
   claim stay_within(result, stretch)
-  claim are_plain_boards(result, rules)
+  claim are_plain_boards(result, rules) and lie_apart(result)
 
   // A space that's only partly in the stretch meets the stud at its end.
   claim every space: Area {
@@ -255,6 +264,7 @@ fn opening_frame(
   require hole.left - bay.left == header.jacks * rules.thickness == bay.right - hole.right
   claim if succeeds {
     stay_within(result, bay)
+      and lie_apart(result)
       and is_clear_of_plates(hole, bay)
       and not meets_lumber(hole, result)
       and every space: Area {
@@ -288,14 +298,15 @@ fn opening_frame(
 fn jacks(space: Area, count: Count, rules: Rules) -> List<Piece> {
   require space.width() == count * rules.thickness and space.bottom < space.top
   claim stay_within(result, space)
-  claim are_plain_boards(result, rules)
+  claim are_plain_boards(result, rules) and lie_apart(result)
   claim every other: Area {
     if other.left < other.right and overlap(other, space) { meets_lumber(other, result) }
   }
 
   var pieces = List<Piece>()
   for number in 0..count {
-    invariant stay_within(pieces, space)
+    invariant stay_within(pieces, Area { ..space, right: space.left + number * rules.thickness })
+    invariant lie_apart(pieces)
     invariant every other: Area {
       if other.left < other.right
           and overlap(other, space)
@@ -314,7 +325,7 @@ fn jacks(space: Area, count: Count, rules: Rules) -> List<Piece> {
 fn above_header(space: Area, rules: Rules) -> List<Piece> {
   require space.bottom <= space.top
   claim stay_within(result, space) and leave_no_gap(result, space, rules)
-  claim are_plain_boards(result, rules)
+  claim are_plain_boards(result, rules) and lie_apart(result)
 
   if space.bottom == space.top { return [] }
   positions = studs.between(space.left, space.right, rules)
@@ -330,7 +341,7 @@ fn below_window(index: Int, space: Area, rules: Rules) -> List<Piece> {
     stay_within(result, space) and leave_no_gap(result, space, rules)
   }
 
-  claim if succeeds { are_plain_boards(result, rules) }
+  claim if succeeds { are_plain_boards(result, rules) and lie_apart(result) }
 
   under_sill = Area { ..space, top: space.top - rules.thickness }
   if under_sill.top < under_sill.bottom { fail Problem.no_room_for_sill(index) }
