@@ -2,8 +2,8 @@
 // runs. It's kept apart from the code that places the pieces, so that one slip can't change both.
 import ./areas { Area }
 import ./crew { HeaderRule, Rules }
-import ./elevations { RoughOpening }
-import ./frames { Piece }
+import ./elevations { Elevation, RoughOpening }
+import ./frames { Piece, Role }
 
 // A header is the one for its opening. Anything else is a single board of the crew's lumber.
 pub spec fn has_right_lumber(piece: Piece, openings: [RoughOpening], rules: Rules) -> Bool {
@@ -28,13 +28,86 @@ pub spec fn header_rule(hole: Area, rules: Rules) -> HeaderRule? {
   if 0 <= hole.left <= hole.right { rules.header_for(hole.right - hole.left) } else { none }
 }
 
-// A header sits straight on its opening, and reaches across the jacks at each end.
+// An opening's bay is the space between its kings, which is wider by the jacks on each side.
+pub spec fn bay_left(hole: Area, header: HeaderRule, rules: Rules) -> Int {
+  hole.left - header.jacks * rules.thickness
+}
+
+pub spec fn bay_right(hole: Area, header: HeaderRule, rules: Rules) -> Int {
+  hole.right + header.jacks * rules.thickness
+}
+
+// A header sits straight on its opening, and spans the bay.
 pub spec fn is_header(piece: Piece, hole: Area, header: HeaderRule, rules: Rules) -> Bool {
   piece.role == :header
     and piece.lumber == header.lumber
     and piece.plies == header.plies
-    and piece.area.left == hole.left - header.jacks * rules.thickness
-    and piece.area.right == hole.right + header.jacks * rules.thickness
+    and piece.area.left == bay_left(hole, header, rules)
+    and piece.area.right == bay_right(hole, header, rules)
     and piece.area.bottom == hole.top
     and piece.area.top == hole.top + header.depth
+}
+
+// The underside of the top plates.
+pub spec fn ceiling_of(elevation: Elevation, rules: Rules) -> Int {
+  elevation.height - rules.top_plates * rules.thickness
+}
+
+pub spec fn has_plates(pieces: [Piece], elevation: Elevation, rules: Rules) -> Bool {
+  has_level(pieces, :bottom_plate, 0, elevation.length, 0) and every layer in 0..rules.top_plates {
+    bottom = ceiling_of(elevation, rules) + layer * rules.thickness
+    has_level(pieces, :top_plate, 0, elevation.length, bottom)
+  }
+}
+
+// The opening has all that the rule for its width calls for, with a king on each side.
+pub spec fn is_framed(hole: Area, pieces: [Piece], ceiling: Int, rules: Rules) -> Bool {
+  header_rule(hole, rules) is some(header)
+    and has_bay(pieces, hole, header, rules)
+    and has_king(pieces, bay_left(hole, header, rules) - rules.thickness, ceiling, rules)
+    and has_king(pieces, bay_right(hole, header, rules), ceiling, rules)
+}
+
+pub spec fn has_king(pieces: [Piece], left: Int, ceiling: Int, rules: Rules) -> Bool {
+  has_upright(pieces, :king, left, rules.thickness, ceiling)
+}
+
+// Between the kings are the jacks, the header, and a sill if the opening is above the floor.
+pub spec fn has_bay(pieces: [Piece], hole: Area, header: HeaderRule, rules: Rules) -> Bool {
+  has_jacks(pieces, bay_left(hole, header, rules), header.jacks, hole.top, rules)
+    and has_jacks(pieces, hole.right, header.jacks, hole.top, rules)
+    and (any piece in pieces { is_header(piece, hole, header, rules) })
+    and (if hole.bottom > 0 { has_sill(pieces, hole.left, hole.right, hole.bottom, rules) })
+}
+
+// The jacks stand side by side on the bottom plate.
+pub spec fn has_jacks(pieces: [Piece], left: Int, count: Int, top: Int, rules: Rules) -> Bool {
+  every number in 0..count {
+    has_upright(pieces, :jack, left + number * rules.thickness, rules.thickness, top)
+  }
+}
+
+// The sill has a cripple under each end, unless it lies on the bottom plate.
+pub spec fn has_sill(pieces: [Piece], left: Int, right: Int, top: Int, rules: Rules) -> Bool {
+  thickness = rules.thickness
+  underside = top - thickness
+  has_level(pieces, :sill, left, right, underside)
+    and if underside != thickness {
+      has_upright(pieces, :cripple_below, left, thickness, underside)
+        and has_upright(pieces, :cripple_below, right - thickness, thickness, underside)
+    }
+}
+
+pub spec fn has_upright(pieces: [Piece], role: Role, left: Int, bottom: Int, top: Int) -> Bool {
+  any piece in pieces {
+    area = piece.area
+    piece.role == role and area.left == left and area.bottom == bottom and area.top == top
+  }
+}
+
+pub spec fn has_level(pieces: [Piece], role: Role, left: Int, right: Int, bottom: Int) -> Bool {
+  any piece in pieces {
+    area = piece.area
+    piece.role == role and area.left == left and area.right == right and area.bottom == bottom
+  }
 }

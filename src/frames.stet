@@ -4,7 +4,10 @@
 // full-height stud at each end, which is a king where it meets an opening. Between its two kings,
 // an opening has jacks that carry a header, a sill, and short studs called cripples.
 import ./areas { Area, is_within, overlap }
-import ./carpentry { has_right_lumber, is_header, is_plain_board }
+import ./carpentry {
+  bay_left, bay_right, ceiling_of, has_king, has_level, has_right_lumber, has_upright, is_framed,
+  is_header, is_plain_board,
+}
 import ./codes { Wall }
 import ./crew { Count, HeaderRule, Rules }
 import ./elevations { Elevation, RoughOpening }
@@ -52,6 +55,11 @@ pub type Frame {
   claim every piece in @pieces { has_right_lumber(piece, @elevation.openings, @rules) }
   // No two pieces overlap, so none is there twice.
   claim lie_apart(@pieces)
+  // The plates are all there, and each opening has its kings, jacks, header and sill.
+  claim carpentry.has_plates(@pieces, @elevation, @rules)
+  claim every opening in @elevation.openings {
+    is_framed(opening.area, @pieces, ceiling_of(@elevation, @rules), @rules)
+  }
 
 spec fn is_on_wall(area: Area, elevation: Elevation) -> Bool {
   0 <= area.left < area.right <= elevation.length
@@ -143,6 +151,10 @@ fn top_plates(region: Area, rules: Rules) -> List<Piece> {
   require region.left < region.right and region.height() == rules.top_plates * rules.thickness
   claim stay_within(result, region) and leave_no_gap(result, region, rules)
   claim are_plain_boards(result, rules) and lie_apart(result)
+  claim every layer in 0..rules.top_plates {
+    bottom = region.bottom + layer * rules.thickness
+    has_level(result, :top_plate, region.left, region.right, bottom)
+  }
 
   var pieces = List<Piece>(), bottom = region.bottom
   for layer in 0..rules.top_plates {
@@ -172,9 +184,25 @@ spec fn is_filled(region: Area, pieces: [Piece], openings: [RoughOpening], rules
     }
 }
 
+// The opening is framed, apart from a right king at the edge, which comes with the next stretch.
+spec fn is_framed_up_to(
+  edge: Int,
+  hole: Area,
+  pieces: [Piece],
+  inside: Area,
+  rules: Rules,
+) -> Bool {
+  carpentry.header_rule(hole, rules) is some(header)
+    and carpentry.has_bay(pieces, hole, header, rules)
+    and has_king(pieces, bay_left(hole, header, rules) - rules.thickness, inside.top, rules)
+    and (bay_right(hole, header, rules) == edge > 0
+      or has_king(pieces, bay_right(hole, header, rules), inside.top, rules))
+}
+
 // Returns everything between the plates.
 fn fill(inside: Area, elevation: Elevation, rules: Rules) -> List<Piece> {
-  require inside.left == 0 and 0 <= inside.bottom < inside.top
+  require inside.left == 0 and inside.right == elevation.length
+  require rules.thickness == inside.bottom < inside.top
   claim if succeeds { is_filled(inside, result, elevation.openings, rules) }
   claim if succeeds {
     every opening in elevation.openings { is_clear_of_plates(opening.area, inside) }
@@ -182,6 +210,10 @@ fn fill(inside: Area, elevation: Elevation, rules: Rules) -> List<Piece> {
 
   claim if succeeds {
     every piece in result { has_right_lumber(piece, elevation.openings, rules) }
+  }
+
+  claim if succeeds {
+    every opening in elevation.openings { is_framed(opening.area, result, inside.top, rules) }
   }
 
   var pieces = List<Piece>(), edge = 0
@@ -192,6 +224,10 @@ fn fill(inside: Area, elevation: Elevation, rules: Rules) -> List<Piece> {
 
     invariant is_filled(Area { ..inside, right: edge }, pieces, elevation.openings[..index], rules)
     invariant every piece in pieces { has_right_lumber(piece, elevation.openings, rules) }
+
+    invariant every done in elevation.openings[..index] {
+      is_framed_up_to(edge, done.area, pieces, inside, rules)
+    }
 
     header = rules.header_for(opening.area.width()) else fail Problem.no_header(index)
     jacks_width = header.jacks * rules.thickness
@@ -228,6 +264,15 @@ fn solid_stretch(stretch: Area, inside: Area, rules: Rules) -> List<Piece> {
   claim stay_within(result, stretch)
   claim are_plain_boards(result, rules) and lie_apart(result)
 
+  // An end that isn't the wall's meets an opening, and has its king.
+  claim if inside.left < stretch.left {
+    has_upright(result, :king, stretch.left, stretch.bottom, stretch.top)
+  }
+
+  claim if stretch.right < inside.right {
+    has_upright(result, :king, stretch.right - rules.thickness, stretch.bottom, stretch.top)
+  }
+
   // A space that's only partly in the stretch meets the stud at its end.
   claim every space: Area {
     if overlap(space, stretch) and is_too_wide(space, rules) { meets_lumber(space, result) }
@@ -260,7 +305,7 @@ fn opening_frame(
   header: HeaderRule,
   rules: Rules,
 ) -> List<Piece> {
-  require 0 <= bay.bottom and hole.left < hole.right and hole.bottom < hole.top
+  require bay.bottom == rules.thickness and hole.left < hole.right and hole.bottom < hole.top
   require hole.left - bay.left == header.jacks * rules.thickness == bay.right - hole.right
   claim if succeeds {
     stay_within(result, bay)
@@ -279,6 +324,8 @@ fn opening_frame(
       is_plain_board(piece, rules) or is_header(piece, hole, header, rules)
     }
   }
+
+  claim if succeeds { carpentry.has_bay(result, hole, header, rules) }
 
   if hole.top <= bay.bottom { fail Problem.opening_too_small(index) }
   beam = Area { ..bay, bottom: hole.top, top: hole.top + header.depth }
@@ -299,6 +346,10 @@ fn jacks(space: Area, count: Count, rules: Rules) -> List<Piece> {
   require space.width() == count * rules.thickness and space.bottom < space.top
   claim stay_within(result, space)
   claim are_plain_boards(result, rules) and lie_apart(result)
+  claim every number in 0..count {
+    has_upright(result, :jack, space.left + number * rules.thickness, space.bottom, space.top)
+  }
+
   claim every other: Area {
     if other.left < other.right and overlap(other, space) { meets_lumber(other, result) }
   }
@@ -336,12 +387,16 @@ fn above_header(space: Area, rules: Rules) -> List<Piece> {
 
 // A sill rests on a cripple at each end, or else straight on the bottom plate.
 fn below_window(index: Int, space: Area, rules: Rules) -> List<Piece> {
-  require space.left < space.right
+  require space.left < space.right and space.bottom == rules.thickness
   claim if succeeds {
     stay_within(result, space) and leave_no_gap(result, space, rules)
   }
 
   claim if succeeds { are_plain_boards(result, rules) and lie_apart(result) }
+
+  claim if succeeds {
+    carpentry.has_sill(result, space.left, space.right, space.top, rules)
+  }
 
   under_sill = Area { ..space, top: space.top - rules.thickness }
   if under_sill.top < under_sill.bottom { fail Problem.no_room_for_sill(index) }
