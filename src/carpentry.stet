@@ -111,3 +111,46 @@ pub spec fn has_level(pieces: [Piece], role: Role, left: Int, right: Int, bottom
     piece.role == role and area.left == left and area.right == right and area.bottom == bottom
   }
 }
+
+// The piece is where its role belongs, and reaches from what it stands on to what it holds up.
+pub spec fn is_in_place(piece: Piece, elevation: Elevation, rules: Rules) -> Bool {
+  area = piece.area
+  ceiling = ceiling_of(elevation, rules)
+  is_full_length = area.left == 0 and area.right == elevation.length
+  is_full_height = area.bottom == rules.thickness and area.top == ceiling
+  match piece.role {
+    :bottom_plate => is_full_length and area.bottom == 0
+    :top_plate => is_full_length and area.bottom >= ceiling
+    :stud => is_full_height
+    :king => is_full_height and any opening in elevation.openings {
+      header_rule(opening.area, rules) is some(header)
+        and (area.right == bay_left(opening.area, header, rules)
+          or area.left == bay_right(opening.area, header, rules))
+    }
+    else => any opening in elevation.openings {
+      header_rule(opening.area, rules) is some(header)
+        and is_in_bay(piece, opening.area, header, ceiling, rules)
+    }
+  }
+}
+
+pub spec fn is_in_bay(
+  piece: Piece,
+  hole: Area,
+  header: HeaderRule,
+  ceiling: Int,
+  rules: Rules,
+) -> Bool {
+  area = piece.area
+  is_on_plate = area.bottom == rules.thickness
+  bay_left(hole, header, rules) <= area.left
+    and area.right <= bay_right(hole, header, rules)
+    and match piece.role {
+      :jack => is_on_plate and area.top == hole.top
+      :header => is_header(piece, hole, header, rules)
+      :sill => area.left == hole.left and area.right == hole.right and area.top == hole.bottom
+      :cripple_above => area.bottom == hole.top + header.depth and area.top == ceiling
+      :cripple_below => is_on_plate and area.top == hole.bottom - rules.thickness
+      :bottom_plate | :top_plate | :stud | :king => false
+    }
+}

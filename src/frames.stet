@@ -6,7 +6,7 @@
 import ./areas { Area, is_within, overlap }
 import ./carpentry {
   bay_left, bay_right, ceiling_of, has_king, has_level, has_right_lumber, has_upright, is_framed,
-  is_header, is_plain_board,
+  is_header, is_in_bay, is_in_place, is_plain_board,
 }
 import ./codes { Wall }
 import ./crew { Count, HeaderRule, Rules }
@@ -60,6 +60,8 @@ pub type Frame {
   claim every opening in @elevation.openings {
     is_framed(opening.area, @pieces, ceiling_of(@elevation, @rules), @rules)
   }
+  // There are no stray pieces, and none is too long or too short for its place.
+  claim every piece in @pieces { is_in_place(piece, @elevation, @rules) }
 
 spec fn is_on_wall(area: Area, elevation: Elevation) -> Bool {
   0 <= area.left < area.right <= elevation.length
@@ -91,6 +93,12 @@ spec fn lie_apart(pieces: [Piece]) -> Bool {
 
 spec fn are_plain_boards(pieces: [Piece], rules: Rules) -> Bool {
   every piece in pieces { is_plain_board(piece, rules) }
+}
+
+spec fn stand_across(pieces: [Piece], role: Role, row: Area) -> Bool {
+  every piece in pieces {
+    piece.role == role and piece.area.bottom == row.bottom and piece.area.top == row.top
+  }
 }
 
 spec fn leave_no_gap(pieces: [Piece], region: Area, rules: Rules) -> Bool {
@@ -156,6 +164,10 @@ fn top_plates(region: Area, rules: Rules) -> List<Piece> {
     has_level(result, :top_plate, region.left, region.right, bottom)
   }
 
+  claim every piece in result {
+    piece.role == :top_plate and piece.area.left == region.left and piece.area.right == region.right
+  }
+
   var pieces = List<Piece>(), bottom = region.bottom
   for layer in 0..rules.top_plates {
     invariant bottom == region.bottom + layer * rules.thickness
@@ -203,13 +215,16 @@ spec fn is_framed_up_to(
 fn fill(inside: Area, elevation: Elevation, rules: Rules) -> List<Piece> {
   require inside.left == 0 and inside.right == elevation.length
   require rules.thickness == inside.bottom < inside.top
+  proved require inside.top == ceiling_of(elevation, rules)
   claim if succeeds { is_filled(inside, result, elevation.openings, rules) }
   claim if succeeds {
     every opening in elevation.openings { is_clear_of_plates(opening.area, inside) }
   }
 
   claim if succeeds {
-    every piece in result { has_right_lumber(piece, elevation.openings, rules) }
+    every piece in result {
+      has_right_lumber(piece, elevation.openings, rules) and is_in_place(piece, elevation, rules)
+    }
   }
 
   claim if succeeds {
@@ -224,6 +239,15 @@ fn fill(inside: Area, elevation: Elevation, rules: Rules) -> List<Piece> {
 
     invariant is_filled(Area { ..inside, right: edge }, pieces, elevation.openings[..index], rules)
     invariant every piece in pieces { has_right_lumber(piece, elevation.openings, rules) }
+    invariant every piece in pieces { is_in_place(piece, elevation, rules) }
+
+    // The edge is the wall's left end, or else that of the last opening's bay.
+    invariant if index == 0 {
+      edge == 0
+    } else {
+      hole = elevation.openings[index - 1].area
+      carpentry.header_rule(hole, rules) is some(rule) and edge == bay_right(hole, rule, rules)
+    }
 
     invariant every done in elevation.openings[..index] {
       is_framed_up_to(edge, done.area, pieces, inside, rules)
@@ -263,6 +287,15 @@ fn solid_stretch(stretch: Area, inside: Area, rules: Rules) -> List<Piece> {
   require stretch.bottom < stretch.top
   claim stay_within(result, stretch)
   claim are_plain_boards(result, rules) and lie_apart(result)
+
+  claim every piece in result {
+    area = piece.area
+    meets_bay =
+      inside.left < area.left == stretch.left or area.right == stretch.right < inside.right
+    area.bottom == stretch.bottom
+      and area.top == stretch.top
+      and piece.role == if meets_bay { :king } else { :stud }
+  }
 
   // An end that isn't the wall's meets an opening, and has its king.
   claim if inside.left < stretch.left {
@@ -326,6 +359,9 @@ fn opening_frame(
   }
 
   claim if succeeds { carpentry.has_bay(result, hole, header, rules) }
+  claim if succeeds {
+    every piece in result { is_in_bay(piece, hole, header, bay.top, rules) }
+  }
 
   if hole.top <= bay.bottom { fail Problem.opening_too_small(index) }
   beam = Area { ..bay, bottom: hole.top, top: hole.top + header.depth }
@@ -344,7 +380,7 @@ fn opening_frame(
 
 fn jacks(space: Area, count: Count, rules: Rules) -> List<Piece> {
   require space.width() == count * rules.thickness and space.bottom < space.top
-  claim stay_within(result, space)
+  claim stay_within(result, space) and stand_across(result, :jack, space)
   claim are_plain_boards(result, rules) and lie_apart(result)
   claim every number in 0..count {
     has_upright(result, :jack, space.left + number * rules.thickness, space.bottom, space.top)
@@ -377,6 +413,7 @@ fn above_header(space: Area, rules: Rules) -> List<Piece> {
   require space.bottom <= space.top
   claim stay_within(result, space) and leave_no_gap(result, space, rules)
   claim are_plain_boards(result, rules) and lie_apart(result)
+  claim stand_across(result, :cripple_above, space)
 
   if space.bottom == space.top { return [] }
   positions = studs.between(space.left, space.right, rules)
@@ -396,6 +433,19 @@ fn below_window(index: Int, space: Area, rules: Rules) -> List<Piece> {
 
   claim if succeeds {
     carpentry.has_sill(result, space.left, space.right, space.top, rules)
+  }
+
+  claim if succeeds {
+    every piece in result {
+      area = piece.area
+      if piece.role == :sill {
+        area.left == space.left and area.right == space.right and area.top == space.top
+      } else {
+        piece.role == :cripple_below
+          and area.bottom == space.bottom
+          and area.top == space.top - rules.thickness
+      }
+    }
   }
 
   under_sill = Area { ..space, top: space.top - rules.thickness }
