@@ -15,6 +15,9 @@ pub fn including_ends(from: Int, to: Int, rules: Rules) -> List<Int> {
   claim stand_apart(result, from, to, rules)
   claim result.has(from) and result.has(to - rules.thickness)
   claim leave_no_gap(result, from, to, rules)
+  claim follow_layout(result, from + rules.thickness, to - rules.thickness, rules)
+  claim result.size < 2
+    or are_needed(result[1..result.size - 1], from + rules.thickness, to - rules.thickness, rules)
 
   last = to - rules.thickness
   if last == from { return [from] }
@@ -25,6 +28,7 @@ pub fn including_ends(from: Int, to: Int, rules: Rules) -> List<Int> {
 pub fn between(from: Int, to: Int, rules: Rules) -> List<Int> {
   claim stand_apart(result, from, to, rules)
   claim leave_no_gap(result, from, to, rules)
+  claim follow_layout(result, from, to, rules) and are_needed(result, from, to, rules)
 
   widest_gap = rules.spacing - rules.thickness
   last = to - rules.thickness
@@ -33,6 +37,25 @@ pub fn between(from: Int, to: Int, rules: Rules) -> List<Int> {
     invariant from <= edge and (positions.is_empty() or edge <= to)
     invariant stand_apart(positions, from, edge, rules)
     invariant leave_no_gap(positions, from, edge, rules)
+    invariant every left: Int {
+      if is_on_layout(left, rules) and from <= left < edge and left <= last { positions.has(left) }
+    }
+
+    invariant edge
+      == if positions.last() is some(previous) { previous + rules.thickness } else { from }
+
+    // Only the first stud can be pushed to the right, so the next one can be foreseen.
+    spec upcoming = edge + (-rules.thickness / 2 - edge).floor_mod(rules.spacing)
+    spec next = if upcoming <= last {
+      upcoming
+    } else if to - edge <= widest_gap {
+      to
+    } else {
+      last
+    }
+
+    invariant positions.is_empty() or edge == to or upcoming - edge <= widest_gap
+    invariant are_needed(positions, from, next, rules)
 
     on_layout = next_on_layout(edge, rules)
     if on_layout > last and to - edge <= widest_gap { return positions }
@@ -47,7 +70,32 @@ pub fn between(from: Int, to: Int, rules: Rules) -> List<Int> {
 
 // If the thickness is an odd number of sixteenths, the extra one is on the right of the center.
 fn next_on_layout(from: Int, rules: Rules) -> Int {
+  claim is_on_layout(result, rules) and from <= result < from + rules.spacing
+  claim every left: Int {
+    if is_on_layout(left, rules) and from <= left { result <= left }
+  }
+
   from + (-rules.thickness / 2 - from).floor_mod(rules.spacing)
+}
+
+spec fn is_on_layout(position: Int, rules: Rules) -> Bool {
+  (position + rules.thickness / 2) % rules.spacing == 0
+}
+
+// There's an upright at each layout position that fits in the stretch.
+spec fn follow_layout(positions: [Int], from: Int, to: Int, rules: Rules) -> Bool {
+  every left: Int {
+    if is_on_layout(left, rules) and from <= left <= to - rules.thickness { positions.has(left) }
+  }
+}
+
+// An upright is off the layout only if its gap would be too wide without it.
+spec fn are_needed(positions: [Int], from: Int, to: Int, rules: Rules) -> Bool {
+  every i, position in positions {
+    gap_start = if i == 0 { from } else { positions[i - 1] + rules.thickness }
+    gap_end = positions.get(i + 1) else to
+    is_on_layout(position, rules) or gap_end - gap_start > rules.spacing - rules.thickness
+  }
 }
 
 // The uprights are within the stretch and in order, and no two overlap.
