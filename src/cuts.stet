@@ -4,6 +4,7 @@ import ./frames { Piece, Role }
 pub data Cut { role: Role, lumber: Text, length: Int }
 
 pub type CutList { pub readonly counts: Map<Cut, Int> }
+  claim every _, count in @counts { count > 0 }
 
 pub fn CutList.new() -> CutList {
   claim result.counts.is_empty()
@@ -46,6 +47,13 @@ spec fn makes(cut: Cut, piece: Piece) -> Bool {
 
 // Returns each cut and its quantity, by role and then longest first.
 pub fn CutList.rows(self) -> List<(Cut, Int)> {
+  // Each cut that has any boards is in exactly one row, with its whole quantity.
+  claim every cut: Cut {
+    result.count(row => row.0 == cut) == if @quantity(cut) > 0 { 1 } else { 0 }
+  }
+
+  claim every row in result { row.1 == @quantity(row.0) }
+
   @counts
     .map((cut, quantity) => (cut, quantity))
     .sorted_by(((cut, _)) => (Int(cut.role), -cut.length))

@@ -34,3 +34,7 @@ expect cuts_for(["A: 32x96", "B: 32-1/16x96"]) == """
   2 2x4 32" top plate
   6 2x4 91-1/2" stud
   """
+
+test "the shortest board is still listed" {
+  expect cuts_for(["A: 64x96 | W24x40 S3-1/16 L20"]).ends_with(`3 2x4 1/16" cripple below`)
+}
