@@ -28,9 +28,9 @@ pub fn CutList.add(edit self, pieces: [Piece]) {
   }
 }
 
-spec fn CutList.quantity(self, cut: Cut) -> Int { @counts.get(cut) else 0 }
+pub spec fn CutList.quantity(self, cut: Cut) -> Int { @counts.get(cut) else 0 }
 
-spec fn boards_like(cut: Cut, pieces: [Piece]) -> Int {
+pub spec fn boards_like(cut: Cut, pieces: [Piece]) -> Int {
   pieces.sum(piece => if makes(cut, piece) { piece.plies } else { 0 })
 }
 

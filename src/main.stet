@@ -23,6 +23,14 @@ fn read_text(file: cli.File?) -> Text {
 }
 
 fn run(options: Options) {
+  // Walls are framed by the rules just as they were read.
+  claim before plans.report(_, used) { last crew.parse returned parsed and parsed == used }
+
+  // A run only succeeds if no wall was refused.
+  claim if succeeds {
+    last plans.report returned done and done.refused_lines.is_empty()
+  }
+
   rules = crew.parse(read_text(options.rules)) catch crew.BadRules(bad) {
     fail Failure.bad_input("{options.rules}: {bad.explanation}")
   }

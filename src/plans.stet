@@ -1,14 +1,32 @@
 // Works through a house's plan, which has a wall's code on each line.
 import ./crew { Rules }
-import ./cuts { CutList }
+import ./cuts { Cut, CutList, boards_like }
 import ./sheets { plain_line }
 import ./walls
 
 pub data Report { text: Text = "", framed: Int = 0, refused_lines: List<Int> = [] }
 
 pub fn report(plan: Str, rules: Rules) -> Report {
+  // Only a wall that passed every check, under these rules, gets a sheet.
+  claim before walls.work_out(_, used) { used == rules }
+  claim before sheets.wall_sheet(checked) {
+    last walls.work_out returned worked and identical(worked, checked)
+  }
+
+  // Every wall that's tried either gets its sheet or is counted as refused.
+  claim result.framed == walls.work_out.calls.count(call => call.result is not none)
+    and result.framed == sheets.wall_sheet.calls.size
+    and result.framed + result.refused_lines.size == walls.work_out.calls.size
+
+  // The total has the boards of the framed walls, and nothing of the refused ones.
+  claim before Report.add_total(_, listed) {
+    every cut: Cut { listed.quantity(cut) == boards_so_far(cut) }
+  }
+
   var so_far = Report {}, totals = CutList.new()
   for index, line in plan.lines() {
+    invariant every cut: Cut { totals.quantity(cut) == boards_so_far(cut) }
+
     code = line.trim()
     if code.is_blank() or code.starts_with("#") { continue }
 
@@ -24,13 +42,24 @@ pub fn report(plan: Str, rules: Rules) -> Report {
     totals.add(checked.frame.pieces)
   }
 
-  if so_far.framed > 1 {
-    so_far.add_heading("Total for {so_far.framed} walls")
-    if so_far.refused_walls() is some(refused) { so_far.text.add("This leaves out {refused}.\n\n") }
-    so_far.text.add(sheets.cuts_section(totals))
-  }
+  if so_far.framed > 1 { so_far.add_total(totals) }
 
   so_far
+}
+
+// Counts the boards in the walls that have been worked out, and not refused.
+spec fn boards_so_far(cut: Cut) -> Int {
+  walls.work_out.calls.sum(call => if call.result is some(checked) {
+    boards_like(cut, checked.frame.pieces)
+  } else {
+    0
+  })
+}
+
+fn Report.add_total(edit self, totals: CutList) {
+  @add_heading("Total for {@framed} walls")
+  if @refused_walls() is some(refused) { @text.add("This leaves out {refused}.\n\n") }
+  @text.add(sheets.cuts_section(totals))
 }
 
 fn Report.add_heading(edit self, title: Str) {

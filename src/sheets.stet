@@ -1,12 +1,20 @@
 // Writes the sheet that a volunteer takes to the saw and the plates.
 import printf
 import unicode
-import ./cuts { CutList }
+import ./cuts { Cut, CutList, boards_like }
 import ./frames { Piece }
 import ./lengths { in_feet, in_inches }
 import ./walls { CheckedWall }
 
 pub fn wall_sheet(checked: CheckedWall) -> Text {
+  // The sheet is written from one cut list, which has this wall's boards and no others.
+  claim cuts_section.calls.size == 1
+  claim before cuts_section(listed) {
+    every cut: Cut {
+      listed.quantity(cut) == boards_like(cut, checked.frame.pieces)
+    }
+  }
+
   var cut_list = CutList.new()
   cut_list.add(checked.frame.pieces)
 
