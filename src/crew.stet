@@ -1,5 +1,6 @@
 // The crew's framing rules, and the file that they're written in.
 import ./lengths { Extent, in_inches }
+import ./rule_lines { gives_header, gives_length, gives_lumber, gives_top_plates }
 
 pub type Count = Int where 1 <= it <= 255
 
@@ -40,8 +41,22 @@ type Draft {
 
 // No rule has a default, since a wrong guess would be built.
 pub fn parse(text: Str) -> Rules {
+  // The rules are just what the lines say. None is changed, left out or made up.
+  claim if succeeds {
+    Draft {
+      spacing: result.spacing,
+      lumber: (result.lumber, result.thickness),
+      top_plates: result.top_plates,
+      longest_wall: result.longest_wall,
+      headers: result.headers,
+    }.is_read_from(text.lines())
+  }
+
   var draft = Draft {}
-  for index, line in text.lines() {
+  lines = text.lines()
+  for index, line in lines {
+    invariant draft.is_read_from(lines[..index])
+
     if line.is_blank() or line.trim().starts_with("#") { continue }
     draft.add(line) catch failure {
       reason = match failure {
@@ -66,11 +81,49 @@ pub fn parse(text: Str) -> Rules {
   Rules { spacing, lumber, thickness, top_plates, longest_wall, headers: draft.headers }
 }
 
+// Each line is a comment or gives one of these rules, and each of these rules has such a line.
+spec fn Draft.is_read_from(self, lines: [Str]) -> Bool {
+  (every line in lines {
+    line.is_blank() or line.trim().starts_with("#") or @follows(line)
+  })
+    and (@spacing is none or any line in lines { gives_length(line, "spacing", @spacing) })
+    and (@lumber is none or any line in lines { gives_lumber(line, @lumber) })
+    and (@top_plates is none or any line in lines { gives_top_plates(line, @top_plates) })
+    and (@longest_wall is none
+      or any line in lines { gives_length(line, "longest-wall", @longest_wall) })
+    and every header in @headers {
+      any line in lines { gives_header(line, header) }
+    }
+}
+
+spec fn Draft.follows(self, line: Str) -> Bool {
+  gives_length(line, "spacing", @spacing)
+    or gives_lumber(line, @lumber)
+    or gives_top_plates(line, @top_plates)
+    or gives_length(line, "longest-wall", @longest_wall)
+    or any header in @headers { gives_header(line, header) }
+}
+
 fn missing(sample: Str) -> BadRules {
   BadRules { explanation: "a line like `{sample}` is missing" }
 }
 
 fn Draft.add(edit self, line: Str) {
+  claim if succeeds { @follows(line) }
+
+  // Nothing changes but the rule that this line gives, and that wasn't given before.
+  claim if succeeds {
+    was = old self
+    (@spacing == was.spacing or was.spacing is none and gives_length(line, "spacing", @spacing))
+      and (@lumber == was.lumber or was.lumber is none and gives_lumber(line, @lumber))
+      and (@top_plates == was.top_plates
+        or was.top_plates is none and gives_top_plates(line, @top_plates))
+      and (@longest_wall == was.longest_wall
+        or was.longest_wall is none and gives_length(line, "longest-wall", @longest_wall))
+      and (every header in was.headers { @headers.has(header) })
+      and (every header in @headers { was.headers.has(header) or gives_header(line, header) })
+  }
+
   match line.words().list() {
     ["spacing", length] => set_once(edit @spacing, lengths.parse_extent(length))
     ["lumber", name, "thickness", length] =>

@@ -34,3 +34,26 @@ test "bad rules are explained" {
   expect explanation(usual_rules.replace("spacing 16", "spacing 2-15/16"))
     == "the spacing has to be at least twice the lumber's thickness"
 }
+
+test "no rule has a default" {
+  line = each("spacing 16", "lumber 2x4 thickness 1-1/2", "top-plates 2", "longest-wall 60'")
+  expect explanation(usual_rules.replace(line, "# {line}")) == "a line like `{line}` is missing"
+}
+
+test "a crew's own rules aren't moved toward the usual ones" {
+  text = """
+    header up-to 3' lumber LVL depth 7-1/4 plies 3 jacks 4
+    longest-wall 20'
+    top-plates 1
+    lumber 2x6 thickness 1-9/16
+    spacing 12
+    """
+  expect parse(text) == Rules {
+    spacing: 192,
+    lumber: "2x6",
+    thickness: 25,
+    top_plates: 1,
+    longest_wall: 3840,
+    headers: [HeaderRule { widest: 576, lumber: "LVL", depth: 116, plies: 3, jacks: 4 }],
+  }
+}
