@@ -3,7 +3,6 @@
 
 import os
 import random
-import re
 import subprocess
 import sys
 from collections import Counter
@@ -15,10 +14,17 @@ PROJECT = Path(__file__).resolve().parent.parent
 sys.dont_write_bytecode = True
 sys.path.insert(0, str(PROJECT / "legacy"))
 
-from wallcodes import Opening, Wall, read_dimensions, read_length, write_code
+import model
+from model import Crew, Header
+from printed import expect_sheet, read_cuts, read_marks, split_sheets
+from wallcodes import Opening, Wall, read_dimensions, write_code
 
 WALLS = 2000
-SPACING, THICKNESS = 16, Fraction(3, 2)  # as in examples/crew.rules
+
+# These are as in examples/crew.rules.
+SPACING, THICKNESS = 16, Fraction(3, 2)
+HEADERS = [Header(48, "2x6", Fraction(11, 2), 2, 1), Header(96, "2x10", Fraction(37, 4), 2, 2)]
+CREW = Crew(SPACING, "2x4", THICKNESS, 2, 720, HEADERS)
 
 rng = random.Random(1)
 
@@ -46,38 +52,20 @@ def random_wall(number):
     return Wall(f"Wall {number}", edge + last_gap, inches(96, 120), openings)
 
 
-def rows(sheet, title):
-    section = sheet[sheet.index(title):].split("\n\n")[0]
-    return [re.split(r"  +", line.strip()) for line in section.splitlines()[1:]]
-
-
-def read_both(in_inches, in_feet):
-    assert read_length(in_inches) == read_length(in_feet), (in_inches, in_feet)
-    return read_length(in_inches)
-
-
-def read_cuts(sheet):
-    return Counter({
-        (role, lumber, read_both(*length)): int(quantity)
-        for quantity, lumber, *length, role in rows(sheet, "Cut list")
-    })
-
-
 def check_sheet(wall, sheet):
     code = write_code(wall)
     assert sheet.startswith(code + "\n"), sheet
-    marks = [
-        (read_both(*mark), role)
-        for *mark, roles in rows(sheet, "Tape marks")
-        for role in roles.split(", ")
-    ]
+    holes = read_dimensions(code)
+    expect_sheet(sheet, holes, model.frame(wall, holes, CREW))
 
+    # The rest doesn't rely on the model.
+    marks = read_marks(sheet)
     under_top_plate = [at for at, role in marks if role in ("stud", "king", "cripple above")]
     assert under_top_plate[0] == 0 and under_top_plate[-1] == wall.length - THICKNESS, sheet
     assert all(THICKNESS <= b - a <= SPACING for a, b in pairwise(under_top_plate)), sheet
 
     tall = [at for at, role in marks if role in ("stud", "king", "jack")]
-    for opening in read_dimensions(code):
+    for opening in holes:
         assert not any(opening.left - THICKNESS < at < opening.right for at in tall), sheet
         assert {(opening.left - THICKNESS, "jack"), (opening.right, "jack")} <= set(marks), sheet
 
@@ -97,7 +85,7 @@ output = subprocess.check_output(
     text=True,
 )
 
-_, *sheets, total = re.split(r"^== .* ==\n", output, flags=re.MULTILINE)
+*sheets, total = split_sheets(output)
 added_up = Counter()
 for wall, sheet in zip(walls, sheets, strict=True):
     check_sheet(wall, sheet)

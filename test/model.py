@@ -1,0 +1,130 @@
+"""A plain model of a wall's frame, written from README.md and NOTES.md, for the scripts to compare
+printed sheets with. It shares no code with the program's framing. Lengths are Fractions of inches.
+"""
+
+from collections import Counter
+from dataclasses import dataclass
+from fractions import Fraction
+
+LEVEL_ROLES = ("bottom plate", "top plate", "header", "sill")
+
+
+@dataclass
+class Header:
+    widest: Fraction
+    lumber: str
+    depth: Fraction
+    plies: int
+    jacks: int
+
+
+@dataclass
+class Crew:
+    spacing: Fraction
+    lumber: str
+    thickness: Fraction
+    top_plates: int
+    longest_wall: Fraction
+    headers: list[Header]
+
+    def header_for(self, width):
+        enough = [header for header in self.headers if header.widest >= width]
+        return min(enough, key=lambda header: header.widest, default=None)
+
+
+@dataclass
+class Board:
+    role: str
+    left: Fraction
+    length: Fraction
+    lumber: str
+
+
+class Refused(Exception):
+    """The crew's rules can't frame the wall."""
+
+
+def need(condition, reason):
+    if not condition:
+        raise Refused(reason)
+
+
+def studs_between(start, end, crew):
+    thickness = crew.thickness
+    left_of_center = Fraction(thickness * 16 // 2, 16)
+    centers = range(start // crew.spacing, end // crew.spacing + 2)
+    layout = [number * crew.spacing - left_of_center for number in centers]
+    studs = [left for left in layout if start <= left <= end - thickness]
+
+    widest_gap = crew.spacing - thickness
+    is_pushed_right = any(start - thickness < left < start for left in layout)
+    if is_pushed_right and (studs[0] if studs else end) - start > widest_gap:
+        studs.insert(0, start)
+    if end - (studs[-1] + thickness if studs else start) > widest_gap:
+        studs.append(end - thickness)
+    return studs
+
+
+def studs_with_ends(start, end, crew):
+    if end - start == crew.thickness:
+        return [start]
+    need(end - start >= 2 * crew.thickness, "no room for studs")
+    last = end - crew.thickness
+    return [start, *studs_between(start + crew.thickness, last, crew), last]
+
+
+def frame(wall, holes, crew):
+    """Returns every Board of a wall, given the Dimensions of its openings."""
+    boards = []
+
+    def add(role, lefts, length, lumber=crew.lumber):
+        boards.extend(Board(role, left, length, lumber) for left in lefts)
+
+    thickness = crew.thickness
+    ceiling = wall.height - crew.top_plates * thickness
+    need(wall.length <= crew.longest_wall, "too long")
+    need(ceiling > thickness, "too low")
+    add("bottom plate", [0], wall.length)
+    add("top plate", [0] * crew.top_plates, wall.length)
+
+    ends, kings = [0], set()
+    for hole in holes:
+        width = hole.right - hole.left
+        header = crew.header_for(width)
+        need(header, "no header")
+        reach = header.jacks * thickness
+        left, right = hole.left - reach, hole.right + reach
+        ends += [left, right]
+        kings |= {left - thickness, right}
+
+        need(hole.top > thickness, "no room for jacks")
+        for start in (left, hole.right):
+            add("jack", [start + n * thickness for n in range(header.jacks)], hole.top - thickness)
+
+        above = ceiling - hole.top - header.depth
+        need(above >= 0, "no room for the header")
+        add("header", [left] * header.plies, right - left, header.lumber)
+        if above > 0:
+            add("cripple above", studs_between(left, right, crew), above)
+
+        if hole.bottom > 0:
+            below = hole.bottom - 2 * thickness
+            need(below >= 0, "no room for the sill")
+            add("sill", [hole.left], width)
+            if below > 0:
+                add("cripple below", studs_with_ends(hole.left, hole.right, crew), below)
+
+    ends.append(wall.length)
+    for start, end in zip(ends[::2], ends[1::2]):
+        for left in studs_with_ends(start, end, crew):
+            add("king" if left in kings else "stud", [left], ceiling - thickness)
+
+    return boards
+
+
+def marks(boards):
+    return sorted((board.left, board.role) for board in boards if board.role not in LEVEL_ROLES)
+
+
+def cuts(boards):
+    return Counter((board.role, board.lumber, board.length) for board in boards)

@@ -1,0 +1,58 @@
+"""Reads the program's sheets back, for the scripts that check them."""
+
+import re
+from collections import Counter
+
+import model
+from wallcodes import Dimensions, read_length
+
+
+def split_sheets(output):
+    """Returns what's under each heading."""
+    before_first, *sheets = re.split(r"^== .* ==\n", output, flags=re.MULTILINE)
+    assert not before_first, output
+    return sheets
+
+
+def rows(sheet, title):
+    section = sheet[sheet.index(title):].split("\n\n")[0]
+    return [re.split(r"  +", line.strip()) for line in section.splitlines()[1:]]
+
+
+def read_both(in_inches, in_feet):
+    assert read_length(in_inches) == read_length(in_feet), (in_inches, in_feet)
+    return read_length(in_inches)
+
+
+def read_openings(sheet):
+    if "Rough openings" not in sheet:
+        return []
+    return [
+        Dimensions(name[0].upper(), *map(read_length, edges))
+        for name, *edges in rows(sheet, "Rough openings")[1:]
+    ]
+
+
+def read_marks(sheet):
+    """Returns the marks as they're printed, but with the roles at each one sorted by name."""
+    return [
+        (read_both(*mark), role)
+        for *mark, roles in rows(sheet, "Tape marks")
+        for role in sorted(roles.split(", "))
+    ]
+
+
+def read_cuts(sheet):
+    cuts = Counter()
+    for quantity, lumber, *length, role in rows(sheet, "Cut list"):
+        cut = (role, lumber, read_both(*length))
+        assert cut not in cuts and int(quantity) > 0, sheet
+        cuts[cut] = int(quantity)
+    return cuts
+
+
+def expect_sheet(sheet, holes, boards):
+    """Checks that a sheet has just these openings and boards."""
+    assert read_openings(sheet) == holes, sheet
+    assert read_marks(sheet) == model.marks(boards), sheet
+    assert read_cuts(sheet) == model.cuts(boards), sheet
