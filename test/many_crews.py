@@ -1,0 +1,169 @@
+#!/usr/bin/env python3
+"""Follows many crews' rules from their files to the printed sheets, and compares with the model.
+
+The walls lean toward tight fits, on both sides of each limit, so the test also says exactly which
+walls have to be framed and which refused.
+"""
+
+import os
+import random
+import subprocess
+import sys
+from collections import Counter
+from fractions import Fraction
+from pathlib import Path
+
+sys.dont_write_bytecode = True
+sys.path.insert(0, str(Path(__file__).resolve().parent.parent / "legacy"))
+
+import model
+from model import Crew, Header, Refused
+from printed import expect_sheet, read_cuts, split_sheets
+from wallcodes import Dimensions, Opening, Wall, write_code, write_length
+
+CREWS, WALLS = 60, 60
+SIXTEENTH = Fraction(1, 16)
+
+rng = random.Random(1)
+
+
+def inches(low, high):
+    return Fraction(rng.randint(int(16 * low), int(16 * high)), 16)
+
+
+def near(limits, usual):
+    """Returns the usual length, or now and then a limit or a length that's just beside one."""
+    if rng.random() < 0.75:
+        return usual
+    return max(SIXTEENTH, rng.choice(limits) + rng.choice([-SIXTEENTH, 0, 0, SIXTEENTH, SIXTEENTH]))
+
+
+def random_crew():
+    thickness = rng.choice([Fraction(3, 2), inches(SIXTEENTH, 4)])
+    spacing = rng.choice([12, 16, 24, 2 * thickness, inches(2 * thickness, 48)])
+    lumbers = rng.sample(["2x3", "2x4", "2x6", "2x8", "2x12", "LVL", "38×89"], 5)
+    headers = [
+        Header(Fraction(widest, 16), lumber, inches(1, 12), rng.randint(1, 4), rng.randint(1, 3))
+        for widest, lumber in zip(rng.sample(range(200, 1600), rng.randint(0, 4)), lumbers)
+    ]
+    top_plates, longest_wall = rng.randint(1, 3), inches(300, 600)
+    return Crew(spacing, rng.choice(lumbers), thickness, top_plates, longest_wall, headers)
+
+
+def write_rules(crew):
+    lines = [
+        f"spacing {write_length(crew.spacing)}",
+        f"lumber {crew.lumber} thickness {write_length(crew.thickness)}",
+        f"top-plates {crew.top_plates}",
+        f"longest-wall {write_length(crew.longest_wall)}",
+    ] + [
+        f"header up-to {write_length(header.widest)} lumber {header.lumber}"
+        f" depth {write_length(header.depth)} plies {header.plies} jacks {header.jacks}"
+        for header in crew.headers
+    ]
+    rng.shuffle(lines)
+    return "\n".join(lines)
+
+
+def random_wall(crew):
+    """Returns a wall's length, its height and its openings' Dimensions."""
+    thickness, plates = crew.thickness, crew.top_plates * crew.thickness
+    widths = [header.widest for header in crew.headers] or [36]
+    holes, edge, ceiling = [], 0, thickness
+    for _ in range(rng.randint(0, 3)):
+        width = near(widths + [thickness, 2 * thickness], inches(8, max(widths)))
+        header = crew.header_for(width) or Header(width, "none", 1, 1, 1)
+        reach = header.jacks * thickness
+        left = edge + near([thickness, 2 * thickness], inches(8, 50)) + reach
+
+        kind = rng.choice("DW")
+        bottom = near([2 * thickness], rng.choice([0, inches(8, 48)])) if kind == "W" else 0
+        top = bottom + near([thickness], inches(12, 80))
+        holes.append(Dimensions(kind, left, left + width, bottom, top))
+        edge, ceiling = left + width + reach, max(ceiling, top + header.depth)
+
+    lengths = [edge + thickness, edge + 2 * thickness, max(edge + thickness, crew.longest_wall)]
+    height = near([ceiling + plates], ceiling + plates + inches(0, 30))
+    return near(lengths, edge + inches(8, 100)), height, holes
+
+
+def measure(length, holes):
+    """Returns Openings whose measurements are all true, with each chain tied to an end."""
+    openings, is_tied = [], False
+    for index, hole in enumerate(holes):
+        true = {"L": hole.left, "R": length - hole.right}
+        given = {letter: true[letter] for letter in "LR" if rng.random() < 0.3}
+        if index > 0 and (not is_tied or rng.random() < 0.6):
+            given["P"] = hole.left - holes[index - 1].right
+        else:
+            is_tied = False
+
+        is_tied = is_tied or "L" in given or "R" in given
+        if index == len(holes) - 1 and not is_tied:
+            given["R"] = true["R"]
+        if hole.kind == "W":
+            given["S"] = hole.bottom
+        openings.append(Opening(hole.kind, hole.right - hole.left, hole.top - hole.bottom, given))
+
+    return openings
+
+
+def random_case(name, crew):
+    """Returns a code, its openings, and either its boards or why it has to be refused."""
+    length, height, holes = random_wall(crew)
+    wall = Wall(name, length, height, measure(length, holes))
+    if holes and rng.random() < 0.1:
+        index = rng.randrange(len(holes))
+        hole = holes[index]
+        wall.openings[index].measurements |= {"L": hole.left, "R": length - hole.right + SIXTEENTH}
+        return write_code(wall), holes, "contradiction"
+
+    try:
+        return write_code(wall), holes, model.frame(wall, holes, crew)
+    except Refused as refusal:
+        return write_code(wall), holes, str(refusal)
+
+
+def check_crew(crew, outcomes):
+    cases = [random_case(f"Wall {number}", crew) for number in range(WALLS)]
+    Path("crew.rules").write_text(write_rules(crew), encoding="utf-8")
+    ran = subprocess.run(
+        [os.environ["PROGRAM"], "--rules", "crew.rules"],
+        input="\n".join(code for code, _, _ in cases),
+        capture_output=True,
+        encoding="utf-8",
+    )
+
+    *sheets, total = split_sheets(ran.stdout)
+    all_boards, refused_lines = [], []
+    for line, ((code, holes, expected), sheet) in enumerate(zip(cases, sheets, strict=True), 1):
+        heading, *rest = sheet.strip().splitlines()
+        assert heading == code, sheet
+        if isinstance(expected, str):
+            assert len(rest) == 2 and rest[1].startswith("NO CUT LIST: "), (expected, sheet)
+            assert ("disagree by 1/16" in sheet) == (expected == "contradiction"), sheet
+            refused_lines.append(str(line))
+            outcomes[expected] += 1
+        else:
+            assert "NO CUT LIST" not in sheet, sheet
+            expect_sheet(sheet, holes, expected)
+            all_boards += expected
+            outcomes["framed"] += 1
+
+    assert read_cuts(total) == model.cuts(all_boards), total
+    assert ran.returncode == 1, ran.stderr
+    numbers = ", ".join(refused_lines)
+    assert ran.stderr == f"wallcode: no cut list for the walls on lines {numbers}\n"
+
+
+outcomes = Counter()
+for _ in range(CREWS):
+    crew = random_crew()
+    try:
+        check_crew(crew, outcomes)
+    except AssertionError as failure:
+        failure.add_note(write_rules(crew))
+        raise
+
+# The walls have reached every outcome: a frame, a contradiction and the model's seven refusals.
+assert len(outcomes) == 9 and outcomes["framed"] > CREWS * WALLS // 3, outcomes
