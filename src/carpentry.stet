@@ -60,6 +60,12 @@ pub spec fn has_plates(pieces: [Piece], elevation: Elevation, rules: Rules) -> B
   }
 }
 
+// A full-height stud stands at this position. It may also be an opening's king.
+pub spec fn has_post(pieces: [Piece], left: Int, ceiling: Int, rules: Rules) -> Bool {
+  has_upright(pieces, :stud, left, rules.thickness, ceiling)
+    or has_king(pieces, left, ceiling, rules)
+}
+
 // The opening has all that the rule for its width calls for, with a king on each side.
 pub spec fn is_framed(hole: Area, pieces: [Piece], ceiling: Int, rules: Rules) -> Bool {
   header_rule(hole, rules) is some(header)
@@ -153,4 +159,17 @@ pub spec fn is_in_bay(
       :cripple_below => is_on_plate and area.top == hole.bottom - rules.thickness
       :bottom_plate | :top_plate | :stud | :king => false
     }
+}
+
+// More pieces on either side don't undo an opening's frame.
+pub proof fn stays_framed(
+  hole: Area,
+  first: [Piece],
+  middle: [Piece],
+  last: [Piece],
+  ceiling: Int,
+  rules: Rules,
+) {
+  require is_framed(hole, middle, ceiling, rules)
+  claim is_framed(hole, first + middle + last, ceiling, rules)
 }

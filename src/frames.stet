@@ -5,8 +5,8 @@
 // an opening has jacks that carry a header, a sill, and short studs called cripples.
 import ./areas { Area, is_within, overlap }
 import ./carpentry {
-  bay_left, bay_right, ceiling_of, has_king, has_level, has_right_lumber, has_upright, is_framed,
-  is_header, is_in_bay, is_in_place, is_plain_board,
+  bay_left, bay_right, ceiling_of, has_king, has_level, has_post, has_right_lumber, has_upright,
+  is_framed, is_header, is_in_bay, is_in_place, is_plain_board,
 }
 import ./codes { Wall }
 import ./crew { Count, HeaderRule, Rules }
@@ -60,6 +60,14 @@ pub type Frame {
   claim every opening in @elevation.openings {
     is_framed(opening.area, @pieces, ceiling_of(@elevation, @rules), @rules)
   }
+  // A full-height stud closes each end of the wall.
+  claim has_post(@pieces, 0, ceiling_of(@elevation, @rules), @rules)
+    and has_post(
+      @pieces,
+      @elevation.length - @rules.thickness,
+      ceiling_of(@elevation, @rules),
+      @rules,
+    )
   // There are no stray pieces, and none is too long or too short for its place.
   claim every piece in @pieces { is_in_place(piece, @elevation, @rules) }
 
@@ -148,6 +156,13 @@ pub fn frame(elevation: Elevation, rules: Rules) -> Frame {
     }
   }
 
+  // Without this step, the proof takes a long search.
+  prove every opening in elevation.openings {
+    is_framed(opening.area, [bottom_plate] + middle + top, inside.top, rules)
+  } by {
+    carpentry.stays_framed(opening.area, [bottom_plate], middle, top, inside.top, rules)
+  }
+
   Frame { elevation, rules, pieces: [bottom_plate] + middle + top }
 }
 
@@ -231,6 +246,11 @@ fn fill(inside: Area, elevation: Elevation, rules: Rules) -> List<Piece> {
     every opening in elevation.openings { is_framed(opening.area, result, inside.top, rules) }
   }
 
+  claim if succeeds {
+    has_post(result, 0, inside.top, rules)
+      and has_post(result, inside.right - rules.thickness, inside.top, rules)
+  }
+
   var pieces = List<Piece>(), edge = 0
   for index, opening in elevation.openings {
     invariant edge >= 0 and every done in elevation.openings[..index] {
@@ -240,6 +260,8 @@ fn fill(inside: Area, elevation: Elevation, rules: Rules) -> List<Piece> {
     invariant is_filled(Area { ..inside, right: edge }, pieces, elevation.openings[..index], rules)
     invariant every piece in pieces { has_right_lumber(piece, elevation.openings, rules) }
     invariant every piece in pieces { is_in_place(piece, elevation, rules) }
+
+    invariant index == 0 or has_post(pieces, 0, inside.top, rules)
 
     // The edge is the wall's left end, or else that of the last opening's bay.
     invariant if index == 0 {
@@ -284,7 +306,7 @@ fn shortfall(width: Int, rules: Rules) -> Int {
 }
 
 fn solid_stretch(stretch: Area, inside: Area, rules: Rules) -> List<Piece> {
-  require stretch.bottom < stretch.top
+  require rules.thickness == stretch.bottom < stretch.top
   claim stay_within(result, stretch)
   claim are_plain_boards(result, rules) and lie_apart(result)
 
@@ -296,6 +318,9 @@ fn solid_stretch(stretch: Area, inside: Area, rules: Rules) -> List<Piece> {
       and area.top == stretch.top
       and piece.role == if meets_bay { :king } else { :stud }
   }
+
+  claim has_post(result, stretch.left, stretch.top, rules)
+    and has_post(result, stretch.right - rules.thickness, stretch.top, rules)
 
   // An end that isn't the wall's meets an opening, and has its king.
   claim if inside.left < stretch.left {
