@@ -1,3 +1,5 @@
+import ./samples { Sketch }
+
 expect parse("Hall closet:4'x8'")
   == Wall { name: "Hall closet", length: 768, height: 1536, openings: [] }
 
@@ -6,6 +8,25 @@ test "openings keep every measurement, in any order" {
     Opening { kind: :door, width: 32, height: 80, from_left: 16 },
     Opening { kind: :window, width: 48, height: 64, sill: 96, from_previous: 8, from_right: 112 },
   ]
+}
+
+// The old reader reports only the openings' edges, so it wouldn't catch a slip in the rest.
+test "any wall's size and measurements are read exactly" (sketch: Sketch) {
+  wall = parse(sketch.code())
+  expect wall.name == "Sample" and wall.length == sketch.length() and wall.height == sketch.height()
+  expect wall.openings.size == sketch.openings.size
+  for index, placed in sketch.rough_openings() {
+    (drawn, area) = (sketch.openings[index], placed.area)
+    expect wall.openings[index] == Opening {
+      kind: placed.kind,
+      width: drawn.width,
+      height: drawn.height,
+      sill: drawn.sill else 0,
+      from_left: if drawn.has_left { area.left } else { none },
+      from_previous: if drawn.has_previous and index > 0 { drawn.gap_before } else { none },
+      from_right: if drawn.has_right { sketch.length() - area.right } else { none },
+    }
+  }
 }
 
 fn explanation(code: Str) -> Text {

@@ -61,6 +61,17 @@ test "the other walls are still framed, and the total has only those" with scena
   })
 }
 
+test "control characters from a refused code or from the rules aren't printed" with scenarios {
+  with_tool(() => {
+    write_file("rules", usual_rules.replace("2x4", "2x4\x1b[2J"))
+    ran = run_command("--rules rules", input: "A: 3x96\nB: 3\x1b[2Jx96")
+    expect ran.exit_code == 1 and not ran.stdout.has('\x1b')
+
+    // They were in three rows of the cut list, the refused code and its explanation.
+    expect ran.stdout.count("\u{fffd}[2J") == 5
+  })
+}
+
 fn bad_input(message: Str) -> CommandResult {
   CommandResult { exit_code: 2, stderr: "wallcode: {message}\n" }
 }

@@ -31,5 +31,12 @@ expect_text out 'NO CUT LIST: the measurements of door 1 disagree by 1"'
 expect_exit 2 "$PROGRAM" --rules missing wrong.plan
 expect_text err 'no such file or folder'
 
+# Sheets that were cut short mustn't pass for a whole plan's.
+if [ -w /dev/full ]; then
+  expect_exit 3 sh -c '"$@" > /dev/full' sh \
+    "$PROGRAM" --rules "$examples/crew.rules" "$examples/house.plan"
+  expect_text err 'the output is incomplete'
+fi
+
 expect_exit 0 "$PROGRAM" --help
 expect_text out usage
