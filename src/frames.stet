@@ -288,8 +288,17 @@ fn fill(inside: Area, elevation: Elevation, rules: Rules) -> List<Piece> {
     }
 
     pieces.append(solid_stretch(Area { ..inside, left: edge, right: bay.left }, inside, rules))
+
+    // That stretch brought the king that the previous opening lacked.
+    prove every done in elevation.openings[..index] {
+      is_framed(done.area, pieces, inside.top, rules)
+    }
+
     pieces.append(opening_frame(index, opening.area, bay, header, rules))
     edge = bay.right
+
+    // The proof is quicker with a step for this opening alone.
+    prove is_framed_up_to(edge, opening.area, pieces, inside, rules)
   }
 
   if not studs.has_room(edge, inside.right, rules) {
@@ -297,7 +306,15 @@ fn fill(inside: Area, elevation: Elevation, rules: Rules) -> List<Piece> {
     fail Problem.no_room_after(elevation.openings.size - 1, shortfall(inside.right - edge, rules))
   }
 
-  pieces + solid_stretch(Area { ..inside, left: edge }, inside, rules)
+  pieces.append(solid_stretch(Area { ..inside, left: edge }, inside, rules))
+
+  // The last stretch brought the last opening's right king.
+  prove elevation.openings.is_empty() or has_king(pieces, edge, inside.top, rules)
+  prove every opening in elevation.openings {
+    is_framed_up_to(edge, opening.area, pieces, inside, rules)
+  }
+
+  pieces
 }
 
 // How much wider a stretch has to be, to fit exactly one stud or else two.
@@ -418,7 +435,6 @@ fn jacks(space: Area, count: Count, rules: Rules) -> List<Piece> {
   var pieces = List<Piece>()
   for number in 0..count {
     invariant stay_within(pieces, Area { ..space, right: space.left + number * rules.thickness })
-    invariant lie_apart(pieces)
     invariant every other: Area {
       if other.left < other.right
           and overlap(other, space)

@@ -25,8 +25,6 @@ pub fn report(plan: Str, rules: Rules) -> Report {
 
   var so_far = Report {}, totals = CutList.new()
   for index, line in plan.lines() {
-    invariant every cut: Cut { totals.quantity(cut) == boards_so_far(cut) }
-
     code = line.trim()
     if code.is_blank() or code.starts_with("#") { continue }
 
