@@ -18,6 +18,9 @@
 5. The cut list has every board of the wall, at its length, and no others.
 6. A wall gets a cut list only if the old reader agrees about every opening, and its rewritten code
    means the same wall.
+7. A wall is framed by the rules in the crew's file, with none changed or made up. Its plates, and
+   each opening's kings, jacks, header and sill, are all there, in the crew's lumber.
+8. No two pieces overlap.
 
 ## Other rules
 - Openings that overlap, are listed out of order or run past the wall are contradictions too.
@@ -28,7 +31,8 @@
 - The spacing has to be at least twice the lumber's thickness.
 - Two openings share a king, or a king is the wall's end, only if exactly one stud fits there. A
   space between one and two studs wide is refused, since it would need a shim.
-- A header sits straight on its opening, and any space above it gets cripples, however short.
+- A header sits straight on its opening. Any space above it gets cripples, however short, where the
+  layout or the spacing calls for them, so a narrow header may have none.
 - A sill has a cripple under each end, unless it lies on the bottom plate. A window with `S0` is
   framed like a door.
 - There's no extra lumber for corners, partitions or lapped top plates, and none for saw cuts.

@@ -57,19 +57,51 @@ There are no defaults. examples/crew.rules is a sample, and isn't structural adv
 | `header up-to 4' lumber 2x6 depth 5-1/2 plies 2 jacks 1` | the header for openings up to that width, and the jacks under each of its ends. Write a line for each size. |
 
 ## What's proved
-For every wall that's framed, under any rules:
+**The crew's rules** are just what the lines of their file say. None is changed, left out or made
+up, and every wall is framed by them. Loading the file is only tested, and so is the number that a
+length such as `1-1/2` stands for.
+
+**For every wall that's framed,** under any rules:
+- It's the wall that its code was read as, and every measurement that was read is exactly true of
+  it. So a wall whose measurements contradict each other is never framed. Reading the code is only
+  tested.
 - No stud or other piece passes through an opening. The one exception is the bottom plate, which
   runs across an opening that reaches the floor, and is sawn out once the wall stands.
 - At every height, no gap outside an opening is wider than the spacing less one stud's thickness.
-- No piece sticks out of the wall.
-- Every measurement that was read is exactly true of the framed wall. So a wall whose measurements
-  contradict each other is never framed.
-- A cut list counts exactly the pieces that it's given, by role, lumber and length.
+- No piece sticks out of the wall, and no two overlap.
+- It has a bottom plate, the crew's number of top plates, and a full-height stud at each end.
+- Each opening has the header and the jacks of the narrowest `header` line that's wide enough, and
+  a king on each side. If it's above the floor, it has a sill, which lies on the bottom plate or has
+  a cripple under each end.
+- A header has its line's lumber, depth and plies. Every other piece is one board of the crew's
+  lumber, and one stud thick.
+- Each piece is the right length for its role and its place. A jack, for one, reaches from the
+  bottom plate to its opening's header.
 
-**Checked on every run:** the old reader finds the same openings (it's proved that no framed wall
-skips this), and the rewritten code reads back as the same wall.
+**Spacing a row of studs or cripples** puts one at every layout position that's free. Apart from the
+row's ends, it puts one off the layout only where the gap would be too wide without it. This is
+proved of a row by itself. That a whole wall has just those studs and cripples is only tested.
 
-**Only tested:** reading and writing lengths, which are whole numbers of sixteenths throughout;
-reading codes and rules; that a good wall isn't refused; that studs fall on the layout, openings get
-the crew's headers and jacks, and no two pieces overlap; the explanations, the printed sheets and
-the total; and all of the Python.
+**A cut list** counts exactly its wall's boards, by role, lumber and length, and has one row for
+each such cut, with its whole quantity. The total counts exactly the boards of the framed walls.
+These proofs stop at the rows and the counts, so turning them into text is only tested.
+
+**A refused wall** has no sheet written for it, and the run doesn't succeed.
+
+## What's checked on every run
+The old reader finds the same openings, and the rewritten code reads back as the same wall. A wall
+that fails either check is refused, and it's proved that no framed wall skips them.
+
+## What's only tested
+- Reading and writing lengths, which are whole numbers of sixteenths throughout. Every mark on a
+  100-foot tape is tried.
+- Reading codes, and that each line of a plan is read.
+- That good rules and good walls aren't refused.
+- All that's printed: the openings, the tape marks, the cut lists, the explanations, and the exit
+  codes.
+- All of the Python.
+
+test/model.py is a second, plain framer. test/many_crews.py writes the rules of 60 random crews, and
+checks that the built program refuses the same walls as the model, and prints the same marks, boards
+and total for the rest. test/large_plan.py does that for a plan of 2,000 good walls under the sample
+rules. The model follows this page and NOTES.md, so it would share a mistake in them.

@@ -68,7 +68,7 @@ pub type Frame {
       ceiling_of(@elevation, @rules),
       @rules,
     )
-  // There are no stray pieces, and none is too long or too short for its place.
+  // Every piece is where its role belongs, and is neither too long nor too short for that place.
   claim every piece in @pieces { is_in_place(piece, @elevation, @rules) }
 
 spec fn is_on_wall(area: Area, elevation: Elevation) -> Bool {
