@@ -94,3 +94,13 @@ test "a reader that goes away ends the tool with 141" with scenarios {
     expect process.wait_for_exit(1m) == 141
   })
 }
+
+test "a carriage return ends a comment, so the wall or the rule after it isn't lost"
+    with scenarios {
+  with_tool(() => {
+    write_file("rules", usual_rules.replace("header up-to 4'", "# Small\rheader up-to 4'"))
+    ran = run_command("--rules rules", input: "# Lot 7\rA: 96x96 | D30x80 L10\nB: 3x96\n")
+    expect ran.stdout.contains("Total for 2 walls")
+    expect ran.stdout.contains("2x6") and not ran.stdout.contains("2x10")
+  })
+}
