@@ -104,3 +104,35 @@ test "a carriage return ends a comment, so the wall or the rule after it isn't l
     expect ran.stdout.contains("2x6") and not ran.stdout.contains("2x10")
   })
 }
+
+// These are the line breaks that an editor may write, and that look alike in one.
+table LineBreak | chars: Str {
+  lf            | "\n"
+  cr_lf         | "\r\n"
+  cr            | "\r"
+  vertical_tab  | "\x0b"
+  next_line     | "\u{85}"
+  line          | "\u{2028}"
+  paragraph     | "\u{2029}"
+}
+
+// Ends the lines with each of these breaks in turn. A space keeps one from joining the next.
+fn with_breaks(text: Str, breaks: [LineBreak]) -> Text {
+  var result = ""
+  for index, line in text.lines() { result.add("{line} {breaks[index % breaks.size].chars}") }
+
+  result
+}
+
+test "the rules and a plan mean the same, however their lines end" (
+  first: LineBreak,
+  others: List<LineBreak>,
+) with scenarios {
+  breaks = [first] + others
+  plan = "# Lot 7\nA: 96x96 | D30x80 L10\n\n# Porch\n{contradiction}\nC: 96x96 | D60x80 L10\n"
+  with_tool(() => {
+    expected = run_command("--rules rules", input: plan)
+    write_file("rules", with_breaks(usual_rules, breaks))
+    expect run_command("--rules rules", input: with_breaks(plan, breaks)) == expected
+  })
+}
