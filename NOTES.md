@@ -23,6 +23,8 @@
 8. No two pieces overlap.
 
 ## Other rules
+- In a plan and in the rules, a line ends at LF, CR LF, CR, a vertical tab, or Unicode's next line,
+  line separator or paragraph separator.
 - Openings that overlap, are listed out of order or run past the wall are contradictions too.
 - A fraction has to be less than 1, and the inches after feet less than 12, to catch slips like 11/2.
 - A stud that's pushed off the layout by another upright stands against it, or is left out if the

@@ -19,7 +19,17 @@ type Failure = walls_refused(Text) | bad_input(Text) | output_lost(Text)
 fn read_text(file: cli.File?) -> Text {
   bytes = io.reader_or_stdin(file?.path()).read_all() catch e { fail Failure.bad_input("{e}") }
   name = if file is some(named) { "{named}" } else { "standard input" }
-  bytes.into_text() else fail Failure.bad_input("{name} isn't UTF-8 text")
+  text = bytes.into_text() else fail Failure.bad_input("{name} isn't UTF-8 text")
+  with_line_feeds(text)
+}
+
+// Writes each line break as LF. Otherwise a comment could run on over the next wall or rule.
+fn with_line_feeds(take text: Text) -> Text {
+  for line_break in ["\r\n", "\r", "\x0b", "\u{85}", "\u{2028}", "\u{2029}"] {
+    text = text.replace(line_break, "\n")
+  }
+
+  text
 }
 
 fn run(options: Options) {
