@@ -136,3 +136,12 @@ test "the rules and a plan mean the same, however their lines end" (
     expect run_command("--rules rules", input: with_breaks(plan, breaks)) == expected
   })
 }
+
+test "a wall that's commented out stays out, even after a byte order mark" with scenarios {
+  with_tool(() => {
+    // These are two files that were joined, each with its own mark.
+    joined = "\u{feff}A: 3x96\n" + "\u{feff}# Old porch: 96x96\n"
+    expect run_command("--rules rules", input: joined).stdout
+      == run_command("--rules rules plan").stdout
+  })
+}
