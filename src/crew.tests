@@ -1,4 +1,4 @@
-import ./samples { usual_rules }
+import ./samples { blanks, usual_rules }
 
 expect parse(usual_rules) == Rules {
   spacing: 256,
@@ -56,4 +56,10 @@ test "a crew's own rules aren't moved toward the usual ones" {
     longest_wall: 3840,
     headers: [HeaderRule { widest: 576, lumber: "LVL", depth: 116, plies: 3, jacks: 4 }],
   }
+}
+
+test "a line is a comment just if the first thing that shows on it is a #" {
+  indent = each(blanks).repeat(each(1, 2))
+  expect parse("{usual_rules}{indent}# spacing 24\n{indent}") == parse(usual_rules)
+  expect parse(usual_rules.replace("2x4", "2x4#2")).lumber == "2x4#2"
 }

@@ -5,6 +5,20 @@ import ./elevations { RoughOpening }
 
 pub const usual_rules: Str = embed "../examples/crew.rules"
 
+// Each character that leaves a line blank.
+pub const blanks: List<Text> = all_blanks()
+
+fn all_blanks() -> List<Text> {
+  var found = List<Text>()
+  for code in 0..=0xffff {
+    if Char.of(u32(code)) is some(char) and char != '\n' and "{char}".is_blank() {
+      found.push("{char}")
+    }
+  }
+
+  found
+}
+
 // All of these are in sixteenths of an inch.
 pub type Gap = Int where 0 <= it <= 1000
 pub type Side = Int where 1 <= it <= 1400

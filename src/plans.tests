@@ -1,0 +1,12 @@
+import ./crew
+import ./samples { blanks, usual_rules }
+
+fn report_on(plan: Str) -> Report { report(plan, crew.parse(usual_rules)) }
+
+test "a line is a comment just if the first thing that shows on it is a #" {
+  indent = each(blanks).repeat(each(1, 2))
+  expect report_on("A: 3x96\n{indent}# B: 3x96\n{indent}# Lot 7\n{indent}").text
+    == report_on("A: 3x96").text
+  expect report_on("A: 3x96\n{indent}Bedroom #2: 3x96").framed == 2
+  expect report_on("A: 3x96\n{indent}B: 3x96 # porch").refused_lines == [2]
+}
