@@ -25,6 +25,7 @@
 ## Other rules
 - In a plan and in the rules, a line ends at LF, CR LF, CR, a vertical tab, or Unicode's next line,
   line separator or paragraph separator.
+- Blanks of any kind may come before a comment's `#`. A `#` later in a line is ordinary text.
 - Openings that overlap, are listed out of order or run past the wall are contradictions too.
 - A fraction has to be less than 1, and the inches after feet less than 12, to catch slips like 11/2.
 - A stud that's pushed off the layout by another upright stands against it, or is left out if the

@@ -57,7 +57,8 @@ pub fn parse(text: Str) -> Rules {
   for index, line in lines {
     invariant draft.is_read_from(lines[..index])
 
-    if line.is_blank() or line.trim().starts_with("#") { continue }
+    (before_hash, _) = line.cut('#')
+    if before_hash.is_blank() { continue }
     draft.add(line) catch failure {
       reason = match failure {
         lengths.BadLength(bad) => bad.explanation()
@@ -81,11 +82,9 @@ pub fn parse(text: Str) -> Rules {
   Rules { spacing, lumber, thickness, top_plates, longest_wall, headers: draft.headers }
 }
 
-// Each line is a comment or gives one of these rules, and each of these rules has such a line.
+// Each line is blank, is a comment or gives one of these rules, and each rule has such a line.
 spec fn Draft.is_read_from(self, lines: [Str]) -> Bool {
-  (every line in lines {
-    line.is_blank() or line.trim().starts_with("#") or @follows(line)
-  })
+  (every line in lines { line.cut('#').0.is_blank() or @follows(line) })
     and (@spacing is none or any line in lines { gives_length(line, "spacing", @spacing) })
     and (@lumber is none or any line in lines { gives_lumber(line, @lumber) })
     and (@top_plates is none or any line in lines { gives_top_plates(line, @top_plates) })

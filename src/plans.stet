@@ -26,7 +26,8 @@ pub fn report(plan: Str, rules: Rules) -> Report {
   var so_far = Report {}, totals = CutList.new()
   for index, line in plan.lines() {
     code = line.trim()
-    if code.is_blank() or code.starts_with("#") { continue }
+    (before_hash, _) = code.cut('#')
+    if before_hash.is_blank() { continue }
 
     so_far.add_heading("Line {index + 1}")
     checked = walls.work_out(code, rules) catch refusal {
