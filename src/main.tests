@@ -145,3 +145,11 @@ test "a wall that's commented out stays out, even after a byte order mark" with 
       == run_command("--rules rules plan").stdout
   })
 }
+
+test "a wall whose name begins with # isn't left out without a word" with scenarios {
+  with_tool(() => {
+    warning = "wallcode: skipped what looks like the wall on line 2, since # begins a comment\n"
+    expect run_command("--rules rules", input: "A: 3x96\n#2 bedroom: 96x96\n# Lot 7: north\n")
+      == CommandResult { ..run_command("--rules rules plan"), stderr: warning }
+  })
+}
