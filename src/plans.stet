@@ -1,10 +1,16 @@
 // Works through a house's plan, which has a wall's code on each line.
+import ./codes
 import ./crew { Rules }
 import ./cuts { Cut, CutList, boards_like }
 import ./sheets { plain_line }
 import ./walls
 
-pub data Report { text: Text = "", framed: Int = 0, refused_lines: List<Int> = [] }
+pub data Report {
+  text: Text = "",
+  framed: Int = 0,
+  refused_lines: List<Int> = [],
+  skipped_lines: List<Int> = [],  // comments that could be read as walls
+}
 
 pub fn report(plan: Str, rules: Rules) -> Report {
   // Only a wall that passed every check, under these rules, gets a sheet.
@@ -18,13 +24,20 @@ pub fn report(plan: Str, rules: Rules) -> Report {
     and result.framed == sheets.wall_sheet.calls.size
     and result.framed + result.refused_lines.size == walls.work_out.calls.size
 
+  // No wall goes missing. Each line is tried, apart from comments, and a comment that could be read
+  // as a wall is listed as skipped.
+  claim every index, line in plan.lines() { is_accounted_for(line, index + 1, result) }
+
   // The total has the boards of the framed walls, and nothing of the refused ones.
   claim before Report.add_total(_, listed) {
     every cut: Cut { listed.quantity(cut) == boards_so_far(cut) }
   }
 
   var so_far = Report {}, totals = CutList.new()
-  for index, line in plan.lines() {
+  lines = plan.lines()
+  for index, line in lines {
+    invariant every i in 0..index { is_accounted_for(lines[i], i + 1, so_far) }
+
     code = line.trim()
     (before_hash, _) = code.cut('#')
     if before_hash.is_blank() { continue }
@@ -44,6 +57,17 @@ pub fn report(plan: Str, rules: Rules) -> Report {
   if so_far.framed > 1 { so_far.add_total(totals) }
 
   so_far
+}
+
+spec fn is_accounted_for(line: Str, number: Int, done: Report) -> Bool {
+  code = line.trim()
+  is_blank_or_comment = code.cut('#').0.is_blank()
+  if is_blank_or_comment {
+    if codes.parse(code) returns _ { done.skipped_lines.has(number) }
+  } else {
+    (any walls.work_out(tried, _) returned _ { tried == code })
+      or (done.refused_lines.has(number) and any walls.work_out(tried, _) failed { tried == code })
+  }
 }
 
 // Counts the boards in the walls that have been worked out, and not refused.
