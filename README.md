@@ -25,6 +25,8 @@ used, and 3 if the output couldn't be written.
 
 ## Wall codes
 A plan has one wall on each line. There and in the rules, lines that begin with `#` are comments.
+So a wall's name can't begin with one. A comment that could be read as a wall, such as
+`#2 bedroom: 8'x8'`, gets a warning on standard error, which doesn't change the exit code.
 
     Front: 16'x97-1/8 | D38x82-1/2 L24 | W36x48 S34-1/2 P4' R46
 

@@ -46,11 +46,16 @@ fn run(options: Options) {
   }
 
   report = plans.report(read_text(options.plan), rules)
-  if report.text.is_empty() { fail Failure.bad_input("the plan has no walls") }
   io.with_stdout(printer => printer(report.text)) catch e {
     fail Failure.output_lost("the output is incomplete: {e}")
   }
 
+  // This comes after the sheets, so that it doesn't scroll away.
+  if report.skipped_walls() is some(skipped) {
+    io.print_error("wallcode: skipped what looks like {skipped}, since # begins a comment")
+  }
+
+  if report.text.is_empty() { fail Failure.bad_input("the plan has no walls") }
   if report.refused_walls() is some(refused) {
     fail Failure.walls_refused("no cut list for {refused}")
   }

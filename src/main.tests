@@ -151,5 +151,10 @@ test "a wall whose name begins with # isn't left out without a word" with scenar
     warning = "wallcode: skipped what looks like the wall on line 2, since # begins a comment\n"
     expect run_command("--rules rules", input: "A: 3x96\n#2 bedroom: 96x96\n# Lot 7: north\n")
       == CommandResult { ..run_command("--rules rules plan"), stderr: warning }
+    expect run_command("--rules rules", input: "#1: 3x96\n# East: 3x96") == CommandResult {
+      exit_code: 2,
+      stderr: "wallcode: skipped what looks like the walls on lines 1, 2, "
+        + "since # begins a comment\nwallcode: the plan has no walls\n",
+    }
   })
 }

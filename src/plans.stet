@@ -40,7 +40,11 @@ pub fn report(plan: Str, rules: Rules) -> Report {
 
     code = line.trim()
     (before_hash, _) = code.cut('#')
-    if before_hash.is_blank() { continue }
+    if before_hash.is_blank() {
+      // The old tools have no comments, and allow a name such as "#2 bedroom".
+      if reads_as_wall(code) { so_far.skipped_lines.push(index + 1) }
+      continue
+    }
 
     so_far.add_heading("Line {index + 1}")
     checked = walls.work_out(code, rules) catch refusal {
@@ -57,6 +61,11 @@ pub fn report(plan: Str, rules: Rules) -> Report {
   if so_far.framed > 1 { so_far.add_total(totals) }
 
   so_far
+}
+
+fn reads_as_wall(line: Str) -> Bool {
+  _ = codes.parse(line) catch _ { return false }
+  true
 }
 
 spec fn is_accounted_for(line: Str, number: Int, done: Report) -> Bool {
@@ -91,10 +100,15 @@ fn Report.add_heading(edit self, title: Str) {
 }
 
 // Names the walls that have no cut list, if there are any.
-pub fn Report.refused_walls(self) -> Text? {
-  match @refused_lines {
+pub fn Report.refused_walls(self) -> Text? { walls_on(@refused_lines) }
+
+// Names the walls that were taken for comments, if there are any.
+pub fn Report.skipped_walls(self) -> Text? { walls_on(@skipped_lines) }
+
+fn walls_on(line_numbers: [Int]) -> Text? {
+  match line_numbers {
     [] => none
     [number] => "the wall on line {number}"
-    else => "the walls on lines {@refused_lines.map(number => "{number}").join(", ")}"
+    else => "the walls on lines {line_numbers.map(number => "{number}").join(", ")}"
   }
 }
