@@ -10,3 +10,8 @@ test "a line is a comment just if the first thing that shows on it is a #" {
   expect report_on("A: 3x96\n{indent}Bedroom #2: 3x96").framed == 2
   expect report_on("A: 3x96\n{indent}B: 3x96 # porch").refused_lines == [2]
 }
+
+test "a refused code is shown with its tabs" {
+  code = "B:\t96x96\t|\tD30x80\tL10\tR55"
+  expect report_on(code).text.lines()[1] == code
+}

@@ -38,3 +38,4 @@ expect sheet("Bath: 64x97-1/8 | W24x40 S40 L20") == """
 
 expect not sheet("Plain: 32x96").contains("openings")
 expect sheet("A\x1b[2J: 32x96").starts_with("A\u{fffd}[2J: ")
+expect sheet("Front\twall: 32x96").starts_with("Front\twall: ")
