@@ -1,5 +1,5 @@
 import ./crew
-import ./samples { blanks, usual_rules }
+import ./samples { Sketch, blanks, usual_rules }
 
 fn report_on(plan: Str) -> Report { report(plan, crew.parse(usual_rules)) }
 
@@ -14,4 +14,9 @@ test "a line is a comment just if the first thing that shows on it is a #" {
 test "a refused code is shown with its tabs" {
   code = "B:\t96x96\t|\tD30x80\tL10\tR55"
   expect report_on(code).text.lines()[1] == code
+}
+
+test "framed or refused, the code that's printed reads as the plan's wall" (sketch: Sketch) {
+  code = "Back {sketch.code()}".replace(" ", each(" ", "\t", " \t\t "))
+  expect codes.parse(report_on(code).text.lines()[1]) == codes.parse(code)
 }
