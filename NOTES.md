@@ -39,6 +39,7 @@
 - A sill has a cripple under each end, unless it lies on the bottom plate. A window with `S0` is
   framed like a door.
 - There's no extra lumber for corners, partitions or lapped top plates, and none for saw cuts.
+- Control characters and direction marks are printed as U+FFFD, apart from the tabs in a code.
 - Two walls may have the same name, and both count in the total.
 - The total is printed only if at least two walls were framed.
 - To keep arithmetic exact, a length is at most 2^50 sixteenths, and a count in the rules at most 255.

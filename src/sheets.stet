@@ -25,8 +25,11 @@ pub fn wall_sheet(checked: CheckedWall) -> Text {
   sections.join("\n")
 }
 
-// Text from a plan may have control characters, which a terminal would act on.
-pub fn plain_line(text: Str) -> Text { "{printf.replace_control_chars(text)}\n" }
+// Text from a plan may have control characters, which a terminal would act on. Tabs are kept, since
+// they may separate a code's words.
+pub fn plain_line(text: Str) -> Text {
+  text.split('\t').map(part => printf.replace_control_chars(part)).join("\t") + "\n"
+}
 
 fn openings_section(checked: CheckedWall) -> Text {
   var rows: List<List<Text>> = [["", "left", "right", "bottom", "top"]]

@@ -39,3 +39,9 @@ expect sheet("Bath: 64x97-1/8 | W24x40 S40 L20") == """
 expect not sheet("Plain: 32x96").contains("openings")
 expect sheet("A\x1b[2J: 32x96").starts_with("A\u{fffd}[2J: ")
 expect sheet("Front\twall: 32x96").starts_with("Front\twall: ")
+
+test "no control character but a tab gets through" {
+  control = Char(u8(each(0..32)))
+  shown = if control == '\t' { "\t" } else { "\u{fffd}" }
+  expect plain_line("{control}A\t{control}") == "{shown}A\t{shown}\n"
+}
