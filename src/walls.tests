@@ -114,3 +114,39 @@ test "after any slip of one key, both readers agree, and there's a frame or an e
     }
   }
 }
+
+test "an explanation names the opening that's at fault, wherever it's listed" {
+  index = each(0..3)
+  (left, door, window) = (20 + 120 * index, "door {index + 1}", "window {index + 1}")
+  (faulty, expected) = each(
+    ("D30x80 L{left} R{369 - left}", "the measurements of {door} disagree by 1\": "),
+    ("D30x80 L371", "{door} runs 1\" past the wall's right end"),
+    ("D30x80 R371", "{door} runs 1\" past the wall's left end"),
+    ("W30x60 S40 L{left}", "{window} runs 4\" past the wall's top"),
+    ("D30x80", "nothing ties {door} to an end of the wall"),
+    ("D97x80 L{left}", "the crew's rules have no header as wide as {door}"),
+    ("D60x88 L{left}", "the header of {door} needs 4-1/4\" more room"),
+    ("W30x40 S2 L{left}", "the sill of {window} has to be"),
+    ("W2x40 S20 L{left}", "{window} is too small to frame"),
+    ("D30x1 L{left}", "{door} is too small to frame"),
+  )
+
+  var openings: List<Text> = ["D30x80 L20", "D30x80 L140", "D30x80 L260"]
+  openings[index] = faulty
+  expect outcome("A: 400x96 | {openings.join(" | ")}").starts_with(expected)
+}
+
+test "an explanation names the right neighbors among several openings" {
+  two_doors = "A: 400x96 | D30x80 L20 | D30x80 L140"
+  expect outcome("{two_doors} | D30x80 L169")
+    == `door 3 starts at 169", but it's listed after door 2, which ends at 170"`
+  expect outcome("{two_doors} | D30x80 P4")
+    == `for its jacks and king to fit, door 3 has to be 1/2" farther from door 2`
+  expect outcome("{two_doors} | D30x80 R1")
+    == `for its jacks and king to fit, door 3 has to be 2" farther from the wall's right end`
+
+  var found = OldTools.read_dimensions(two_doors)
+  found[1].area.top += 1
+  OldTools.read_dimensions.answer_next(found)
+  expect outcome(two_doors) == "the old reader disagrees about door 2"
+}

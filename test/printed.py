@@ -27,10 +27,12 @@ def read_both(in_inches, in_feet):
 def read_openings(sheet):
     if "Rough openings" not in sheet:
         return []
-    return [
-        Dimensions(name[0].upper(), *map(read_length, edges))
-        for name, *edges in rows(sheet, "Rough openings")[1:]
-    ]
+
+    openings = []
+    for number, (name, *edges) in enumerate(rows(sheet, "Rough openings")[1:], 1):
+        assert name in (f"door {number}", f"window {number}"), sheet
+        openings.append(Dimensions(name[0].upper(), *map(read_length, edges)))
+    return openings
 
 
 def read_marks(sheet):
