@@ -21,7 +21,8 @@ out of the total. Without a plan's file, it reads standard input:
     wallcode: no cut list for the wall on line 1
 
 It exits with 1 if any wall has no cut list, 2 if the options, the rules or the plan's file can't be
-used, and 3 if the output couldn't be written.
+used, and 3 if the output couldn't be written. A closed pipe, as after `| head`, ends it quietly
+with 141.
 
 ## Wall codes
 A plan has one wall on each line. There and in the rules, lines that begin with `#` are comments.
@@ -63,6 +64,10 @@ There are no defaults. examples/crew.rules is a sample, and isn't structural adv
 up, and every wall is framed by them. Loading the file is only tested, and so is the number that a
 length such as `1-1/2` stands for.
 
+**Each line of a plan** is tried as a wall, unless it's blank or a comment, and a comment that could
+be read as a wall is listed as skipped. Finding where the file's lines end is only tested, and so is
+printing the warning.
+
 **For every wall that's framed,** under any rules:
 - It's the wall that its code was read as, and every measurement that was read is exactly true of
   it. So a wall whose measurements contradict each other is never framed. Reading the code is only
@@ -97,7 +102,7 @@ that fails either check is refused, and it's proved that no framed wall skips th
 ## What's only tested
 - Reading and writing lengths, which are whole numbers of sixteenths throughout. Every mark on a
   100-foot tape is tried.
-- Reading codes, and that each line of a plan is read.
+- Reading codes, and the line breaks of a plan or of the rules.
 - That good rules and good walls aren't refused.
 - All that's printed: the openings, the tape marks, the cut lists, the explanations, and the exit
   codes.
