@@ -18,6 +18,8 @@
   lists the whole plate, and only README.md says so.
 - Does the crew put a window above a door, or an opening so near an end that its king needs a shim?
   Today both are refused, as `D30x80 L4` is under the sample rules.
+- Does a long code ever wrap onto a second line? Today the first part is framed as a whole wall, and
+  the rest, such as `| D30x80 L10`, is refused on its own, which fails the run.
 
 ## Rules that must always hold
 1. No stud passes through a door or a window.
