@@ -11,7 +11,7 @@ tmp/main.foreign beside the program.
 
 Each wall gets its rewritten code, its rough openings, its tape marks and its cut list, and a total
 comes last. A wall that can't be read, resolved or framed gets an explanation instead, and is left
-out of the total. Without a plan's file, it reads standard input:
+out of the total. The plan's file is never changed. Without one, it reads standard input:
 
     $ echo 'Porch: 96x96 | D30x80 L10 R55' | tmp/main --rules examples/crew.rules
     == Line 1 ==
@@ -58,6 +58,12 @@ There are no defaults. examples/crew.rules is a sample, and isn't structural adv
 | `top-plates 2` | the number of top plates |
 | `longest-wall 60'` | the length above which a wall is taken for a mistake |
 | `header up-to 4' lumber 2x6 depth 5-1/2 plies 2 jacks 1` | the header for openings up to that width, and the jacks under each of its ends. Write a line for each size. |
+
+## Limits that a crew may meet
+- Each plate is listed at the wall's whole length, even if no board in stock is that long.
+- There's no shortest cripple, so one may be 1/16" long. A narrow header may have none.
+- A window above a door is refused.
+- So is an opening whose king would need a shim, as `D30x80 L4` does under the sample rules.
 
 ## What's proved
 **The crew's rules** are just what the lines of their file say. None is changed, left out or made
