@@ -158,3 +158,134 @@ test "a wall whose name begins with # isn't left out without a word" with scenar
     }
   })
 }
+
+test "a wrapped code gets no sheet, and adds nothing to the total" with scenarios {
+  with_tool(() => {
+    input = """
+      Hall: 8'x97-1/8
+        | D32x82-1/2 L24
+      East: 4'x97-1/8
+      West: 2'x97-1/8
+
+      """
+    stdout = """
+      == Line 1 ==
+      Hall: 8'x97-1/8
+
+      NO CUT LIST: line 2 has no wall's name, so it may be the rest of this code
+
+      == Line 2 ==
+      | D32x82-1/2 L24
+
+      NO CUT LIST: a code begins with the wall's name and a colon
+
+      == Line 3 ==
+      East: 4'x8'1-1/8"
+
+      Tape marks: hook the left end, and stand each piece to the right of its mark
+        0"       0"         stud
+        15-1/4"  1'3-1/4"   stud
+        31-1/4"  2'7-1/4"   stud
+        46-1/2"  3'10-1/2"  stud
+
+      Cut list
+        1  2x4  48"      4'        bottom plate
+        2  2x4  48"      4'        top plate
+        4  2x4  92-5/8"  7'8-5/8"  stud
+
+      == Line 4 ==
+      West: 2'x8'1-1/8"
+
+      Tape marks: hook the left end, and stand each piece to the right of its mark
+        0"       0"         stud
+        15-1/4"  1'3-1/4"   stud
+        22-1/2"  1'10-1/2"  stud
+
+      Cut list
+        1  2x4  24"      2'        bottom plate
+        2  2x4  24"      2'        top plate
+        3  2x4  92-5/8"  7'8-5/8"  stud
+
+      == Total for 2 walls ==
+      This leaves out the walls on lines 1, 2.
+
+      Cut list
+        1  2x4  48"      4'        bottom plate
+        1  2x4  24"      2'        bottom plate
+        2  2x4  48"      4'        top plate
+        2  2x4  24"      2'        top plate
+        7  2x4  92-5/8"  7'8-5/8"  stud
+
+      """
+    stderr = "wallcode: no cut list for the walls on lines 1, 2\n"
+    expect run_command("--rules rules", input: input)
+      == CommandResult { exit_code: 1, stdout, stderr }
+  })
+}
+
+test "a loose line refuses the wall before it, past blanks and comments" with scenarios {
+  with_tool(() => {
+    input = """
+      R10
+      Porch: 96x96 | D30x80 L10
+
+      # checked on site: yes
+      R55
+      | W20x20 S40 R10
+      Den: 8'x97' | D30x80 L10 |
+      W20x20 S40 R10
+      Stub: 2'x8'
+
+      # no colon here
+
+      """
+    stdout = """
+      == Line 1 ==
+      R10
+
+      NO CUT LIST: a code begins with the wall's name and a colon
+
+      == Line 2 ==
+      Porch: 96x96 | D30x80 L10
+
+      NO CUT LIST: line 5 has no wall's name, so it may be the rest of this code
+
+      == Line 5 ==
+      R55
+
+      NO CUT LIST: a code begins with the wall's name and a colon
+
+      == Line 6 ==
+      | W20x20 S40 R10
+
+      NO CUT LIST: a code begins with the wall's name and a colon
+
+      == Line 7 ==
+      Den: 8'x97' | D30x80 L10 |
+
+      NO CUT LIST: line 8 has no wall's name, so it may be the rest of this code
+
+      == Line 8 ==
+      W20x20 S40 R10
+
+      NO CUT LIST: a code begins with the wall's name and a colon
+
+      == Line 9 ==
+      Stub: 2'x8'
+
+      Tape marks: hook the left end, and stand each piece to the right of its mark
+        0"       0"         stud
+        15-1/4"  1'3-1/4"   stud
+        22-1/2"  1'10-1/2"  stud
+
+      Cut list
+        1  2x4  24"      2'        bottom plate
+        2  2x4  24"      2'        top plate
+        3  2x4  91-1/2"  7'7-1/2"  stud
+
+      """
+    stderr = "wallcode: no cut list for the walls on lines 1, 2, 5, 6, 7, 8\n"
+    expect run_command("--rules rules", input: input)
+      == CommandResult { exit_code: 1, stdout, stderr }
+  })
+}
