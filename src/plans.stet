@@ -19,6 +19,12 @@ pub fn report(plan: Str, rules: Rules) -> Report {
     last walls.work_out returned worked and identical(worked, checked)
   }
 
+  // Only whole codes are tried, so one that may have wrapped gets no sheet and isn't in the total.
+  claim walls.work_out.calls.size == count_whole_codes(plan.lines(), plan.lines().size)
+  claim before walls.work_out(tried, _) {
+    any index, line in plan.lines() { is_whole_code(plan.lines(), index) and line.trim() == tried }
+  }
+
   // Every wall that's tried either gets its sheet or is counted as refused.
   claim result.framed == walls.work_out.calls.count(call => call.result is not none)
     and result.framed == sheets.wall_sheet.calls.size
@@ -37,6 +43,7 @@ pub fn report(plan: Str, rules: Rules) -> Report {
   lines = plan.lines()
   for index, line in lines {
     invariant every i in 0..index { is_accounted_for(lines[i], i + 1, so_far) }
+    invariant walls.work_out.calls.size == count_whole_codes(lines, index)
 
     code = line.trim()
     (before_hash, _) = code.cut('#')
@@ -68,10 +75,30 @@ fn reads_as_wall(line: Str) -> Bool {
   true
 }
 
+spec fn is_blank_or_comment(line: Str) -> Bool { line.trim().cut('#').0.is_blank() }
+
+spec fn is_loose(line: Str) -> Bool { not is_blank_or_comment(line) and not line.has(':') }
+
+// The line has a colon, and only blanks and comments lie between it and a loose line.
+spec fn may_have_wrapped(lines: [Str], index: Int) -> Bool {
+  0 <= index < lines.size and lines[index].has(':') and any next in index + 1..lines.size {
+    is_loose(lines[next]) and every i in index + 1..next { is_blank_or_comment(lines[i]) }
+  }
+}
+
+spec fn is_whole_code(lines: [Str], index: Int) -> Bool {
+  lines.get(index) is some(line)
+    and not is_blank_or_comment(line)
+    and not may_have_wrapped(lines, index)
+}
+
+spec fn count_whole_codes(lines: [Str], end: Int) -> Int {
+  range_list(0, end).count(index => is_whole_code(lines, index))
+}
+
 spec fn is_accounted_for(line: Str, number: Int, done: Report) -> Bool {
   code = line.trim()
-  is_blank_or_comment = code.cut('#').0.is_blank()
-  if is_blank_or_comment {
+  if is_blank_or_comment(line) {
     if codes.parse(code) returns _ { done.skipped_lines.has(number) }
   } else {
     (any walls.work_out(tried, _) returned _ { tried == code })

@@ -20,3 +20,45 @@ test "framed or refused, the code that's printed reads as the plan's wall" (sket
   code = "Back {sketch.code()}".replace(" ", each(" ", "\t", " \t\t "))
   expect codes.parse(report_on(code).text.lines()[1]) == codes.parse(code)
 }
+
+type LineKind = named | loose | passed_over
+
+table Line       | written: Str                | kind: LineKind {
+  good_wall      | "A: 3x96"                   | :named
+  bad_wall       | "B: 96x96 | D30x80 L10 R55" | :named
+  only_a_colon   | " : "                       | :named
+  opening        | "  | D30x80 L10"            | :loose
+  measurement    | "R55 # porch"               | :loose
+  blank          | " \u{a0}"                   | :passed_over
+  comment        | "\u{feff}# Lot 7"           | :passed_over
+  commented_wall | "# C: 3x96"                 | :passed_over
+}
+
+test "a wall is left out, with the loose line's number, just if one follows it" (
+  lines: List<Line>,
+) {
+  found = report_on(lines.map(line => line.written).join("\n"))
+  var framed = 0, wrapped = 0, refused = List<Int>(), loose_number: Int? = none
+  for index, line in reverse lines {
+    if line.kind == :passed_over { continue }
+    if line.kind == :named and loose_number is some(number) {
+      wrapped += 1
+      expect found.text.contains(
+        "== Line {index + 1} ==\n{line.written.trim()}\n\n"
+          + "NO CUT LIST: line {number} has no wall's name, so it may be the rest of this code\n\n=="
+      )
+    }
+
+    if line == :good_wall and loose_number is none { framed += 1 } else { refused.push(index + 1) }
+    loose_number = if line.kind == :loose { index + 1 } else { none }
+  }
+
+  expect found.refused_lines == refused.reversed()
+  expect found.text.count("the rest of this code") == wrapped
+  expect found.text.count("Tape marks") == framed
+
+  // The total's last row has the two studs of each framed wall.
+  if framed > 1 {
+    expect found.text.lines().last()?.words().first() == "{2 * framed}"
+  }
+}
