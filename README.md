@@ -45,6 +45,11 @@ from left to right.
 Openings that are joined by `P` make a chain, which needs an `L` or an `R` on any one of them. Any
 further measurements have to agree exactly.
 
+A code must fit on one line, and lines are never joined. A line is *loose* if it has no colon, and is
+neither blank nor a comment. It's refused, and so is the wall before it, even if blanks or comments
+come between them, since it may be the rest of that wall's code. A wrap is noticed only by this
+rule, so it's missed if the second line has a colon or begins with `#`.
+
 A length has no spaces, and is in inches unless it's marked as feet: `38`, `3/4`, `82-1/2"`, `16'`,
 `6'10-1/2"` or `6'-10-1/2"`.
 
@@ -70,9 +75,10 @@ There are no defaults. examples/crew.rules is a sample, and isn't structural adv
 up, and every wall is framed by them. Loading the file is only tested, and so is the number that a
 length such as `1-1/2` stands for.
 
-**Each line of a plan** is tried as a wall, unless it's blank or a comment, and a comment that could
-be read as a wall is listed as skipped. Finding where the file's lines end is only tested, and so is
-printing the warning.
+**Each line of a plan** is tried as a wall, unless it's blank, a comment, or a wall that's followed
+by a loose line. Such a wall is refused, so it gets no sheet and adds nothing to the total. A
+comment that could be read as a wall is listed as skipped. Finding where the file's lines end is
+only tested, and so are the warning and the loose line's number in the explanation.
 
 **For every wall that's framed,** under any rules:
 - It's the wall that its code was read as, and every measurement that was read is exactly true of

@@ -44,13 +44,13 @@ test "a contradiction gets an explanation and nothing else" with scenarios {
 
 test "the other walls are still framed, and the total has only those" with scenarios {
   with_tool(() => {
-    ran = run_command("--rules rules", input: "A: 3x96\n{contradiction}\nC: 3x96\nnonsense")
+    ran = run_command("--rules rules", input: "nonsense\nA: 3x96\n{contradiction}\nC: 3x96")
     expect ran.exit_code == 1
-      and ran.stderr == "wallcode: no cut list for the walls on lines 2, 4\n"
+      and ran.stderr == "wallcode: no cut list for the walls on lines 1, 3\n"
     expect ran.stdout.count("Tape marks") == 2
     expect ran.stdout.ends_with("""
       == Total for 2 walls ==
-      This leaves out the walls on lines 2, 4.
+      This leaves out the walls on lines 1, 3.
 
       Cut list
         2  2x4  3"       3"        bottom plate

@@ -3,7 +3,7 @@ import ./codes
 import ./crew { Rules }
 import ./cuts { Cut, CutList, boards_like }
 import ./sheets { plain_line }
-import ./walls
+import ./walls { CheckedWall, Refusal }
 
 pub data Report {
   text: Text = "",
@@ -25,14 +25,15 @@ pub fn report(plan: Str, rules: Rules) -> Report {
     any index, line in plan.lines() { is_whole_code(plan.lines(), index) and line.trim() == tried }
   }
 
-  // Every wall that's tried either gets its sheet or is counted as refused.
+  // Every wall either gets its sheet or is counted as refused.
   claim result.framed == walls.work_out.calls.count(call => call.result is not none)
     and result.framed == sheets.wall_sheet.calls.size
-    and result.framed + result.refused_lines.size == walls.work_out.calls.size
+    and result.framed + result.refused_lines.size
+      == plan.lines().count(line => not is_blank_or_comment(line))
 
-  // No wall goes missing. Each line is tried, apart from comments, and a comment that could be read
-  // as a wall is listed as skipped.
-  claim every index, line in plan.lines() { is_accounted_for(line, index + 1, result) }
+  // No wall goes missing. Each code is tried, or is refused because it may have wrapped, and a
+  // comment that could be read as a wall is listed as skipped.
+  claim every index in 0..plan.lines().size { is_accounted_for(plan.lines(), index, result) }
 
   // The total has the boards of the framed walls, and nothing of the refused ones.
   claim before Report.add_total(_, listed) {
@@ -42,19 +43,20 @@ pub fn report(plan: Str, rules: Rules) -> Report {
   var so_far = Report {}, totals = CutList.new()
   lines = plan.lines()
   for index, line in lines {
-    invariant every i in 0..index { is_accounted_for(lines[i], i + 1, so_far) }
+    invariant every i in 0..index { is_accounted_for(lines, i, so_far) }
     invariant walls.work_out.calls.size == count_whole_codes(lines, index)
+    invariant so_far.framed + so_far.refused_lines.size
+      == lines[..index].count(done => not is_blank_or_comment(done))
 
     code = line.trim()
-    (before_hash, _) = code.cut('#')
-    if before_hash.is_blank() {
+    if not holds_code(line) {
       // The old tools have no comments, and allow a name such as "#2 bedroom".
       if reads_as_wall(code) { so_far.skipped_lines.push(index + 1) }
       continue
     }
 
     so_far.add_heading("Line {index + 1}")
-    checked = walls.work_out(code, rules) catch refusal {
+    checked = work_out_line(lines, index, rules) catch refusal {
       so_far.text.add("{plain_line(code)}\n{plain_line("NO CUT LIST: {refusal.explanation}")}")
       so_far.refused_lines.push(index + 1)
       continue
@@ -68,6 +70,38 @@ pub fn report(plan: Str, rules: Rules) -> Report {
   if so_far.framed > 1 { so_far.add_total(totals) }
 
   so_far
+}
+
+fn work_out_line(lines: [Str], index: Int, rules: Rules) -> CheckedWall {
+  if find_rest_of_code(lines, index) is some(rest) {
+    fail Refusal {
+      explanation: "line {rest + 1} has no wall's name, so it may be the rest of this code",
+    }
+  }
+
+  walls.work_out(lines[index].trim(), rules)
+}
+
+// Returns the index of the loose line that this code may have wrapped onto.
+fn find_rest_of_code(lines: [Str], index: Int) -> Int? {
+  claim (result is not none) == may_have_wrapped(lines, index)
+
+  if not lines[index].has(':') { return none }
+  for next in index + 1..lines.size {
+    invariant every i in index + 1..next { is_blank_or_comment(lines[i]) }
+
+    if holds_code(lines[next]) {
+      return if lines[next].has(':') { none } else { next }
+    }
+  }
+
+  none
+}
+
+// The line is neither blank nor a comment.
+fn holds_code(line: Str) -> Bool {
+  (before_hash, _) = line.trim().cut('#')
+  not before_hash.is_blank()
 }
 
 fn reads_as_wall(line: Str) -> Bool {
@@ -96,10 +130,14 @@ spec fn count_whole_codes(lines: [Str], end: Int) -> Int {
   range_list(0, end).count(index => is_whole_code(lines, index))
 }
 
-spec fn is_accounted_for(line: Str, number: Int, done: Report) -> Bool {
+spec fn is_accounted_for(lines: [Str], index: Int, done: Report) -> Bool {
+  line = lines[index]
+  number = index + 1
   code = line.trim()
   if is_blank_or_comment(line) {
     if codes.parse(code) returns _ { done.skipped_lines.has(number) }
+  } else if may_have_wrapped(lines, index) {
+    done.refused_lines.has(number)
   } else {
     (any walls.work_out(tried, _) returned _ { tried == code })
       or (done.refused_lines.has(number) and any walls.work_out(tried, _) failed { tried == code })
