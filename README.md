@@ -62,6 +62,7 @@ There are no defaults. examples/crew.rules is a sample, and isn't structural adv
 | `lumber 2x4 thickness 1-1/2` | the lumber for everything but headers |
 | `top-plates 2` | the number of top plates |
 | `longest-wall 60'` | the length above which a wall is taken for a mistake |
+| `lowest-wall 2'`, `tallest-wall 16'` | the limits on a wall's height, plates included. A wall exactly at one is framed. Leave either out to have no such limit. The lowest can't be above the tallest. |
 | `header up-to 4' lumber 2x6 depth 5-1/2 plies 2 jacks 1` | the header for openings up to that width, and the jacks under each of its ends. Write a line for each size. |
 
 ## Limits that a crew may meet
@@ -84,6 +85,7 @@ only tested, and so are the warning and the loose line's number in the explanati
 - It's the wall that its code was read as, and every measurement that was read is exactly true of
   it. So a wall whose measurements contradict each other is never framed. Reading the code is only
   tested.
+- Its height is within the crew's `lowest-wall` and `tallest-wall`, where the rules give them.
 - No stud or other piece passes through an opening. The one exception is the bottom plate, which
   runs across an opening that reaches the floor, and is sawn out once the wall stands.
 - At every height, no gap outside an opening is wider than the spacing less one stud's thickness.

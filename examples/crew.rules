@@ -3,6 +3,8 @@ spacing 16
 lumber 2x4 thickness 1-1/2
 top-plates 2
 longest-wall 60'
+lowest-wall 2'
+tallest-wall 16'
 
 header up-to 4' lumber 2x6  depth 5-1/2 plies 2 jacks 1
 header up-to 8' lumber 2x10 depth 9-1/4 plies 2 jacks 2

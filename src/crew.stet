@@ -10,6 +10,8 @@ pub data Rules {
   thickness: Extent,
   top_plates: Count,
   longest_wall: Extent,
+  lowest_wall: Extent?,  // These two limit a wall's height, plates included.
+  tallest_wall: Extent?,
   headers: List<HeaderRule>,
 } where spacing >= 2 * thickness
 
@@ -36,6 +38,8 @@ type Draft {
   lumber: (Text, Extent)? = none,
   top_plates: Count? = none,
   longest_wall: Extent? = none,
+  lowest_wall: Extent? = none,
+  tallest_wall: Extent? = none,
   headers: List<HeaderRule> = [],
 }
 
@@ -48,6 +52,8 @@ pub fn parse(text: Str) -> Rules {
       lumber: (result.lumber, result.thickness),
       top_plates: result.top_plates,
       longest_wall: result.longest_wall,
+      lowest_wall: result.lowest_wall,
+      tallest_wall: result.tallest_wall,
       headers: result.headers,
     }.is_read_from(text.lines())
   }
@@ -79,7 +85,22 @@ pub fn parse(text: Str) -> Rules {
     fail BadRules { explanation: "the spacing has to be at least twice the lumber's thickness" }
   }
 
-  Rules { spacing, lumber, thickness, top_plates, longest_wall, headers: draft.headers }
+  if draft.lowest_wall is some(lowest)
+      and draft.tallest_wall is some(tallest)
+      and lowest > tallest {
+    fail BadRules { explanation: "`lowest-wall` can't be above `tallest-wall`" }
+  }
+
+  Rules {
+    spacing,
+    lumber,
+    thickness,
+    top_plates,
+    longest_wall,
+    lowest_wall: draft.lowest_wall,
+    tallest_wall: draft.tallest_wall,
+    headers: draft.headers,
+  }
 }
 
 // Each line is blank, is a comment or gives one of these rules, and each rule has such a line.
@@ -90,6 +111,10 @@ spec fn Draft.is_read_from(self, lines: [Str]) -> Bool {
     and (@top_plates is none or any line in lines { gives_top_plates(line, @top_plates) })
     and (@longest_wall is none
       or any line in lines { gives_length(line, "longest-wall", @longest_wall) })
+    and (@lowest_wall is none
+      or any line in lines { gives_length(line, "lowest-wall", @lowest_wall) })
+    and (@tallest_wall is none
+      or any line in lines { gives_length(line, "tallest-wall", @tallest_wall) })
     and every header in @headers {
       any line in lines { gives_header(line, header) }
     }
@@ -100,6 +125,8 @@ spec fn Draft.follows(self, line: Str) -> Bool {
     or gives_lumber(line, @lumber)
     or gives_top_plates(line, @top_plates)
     or gives_length(line, "longest-wall", @longest_wall)
+    or gives_length(line, "lowest-wall", @lowest_wall)
+    or gives_length(line, "tallest-wall", @tallest_wall)
     or any header in @headers { gives_header(line, header) }
 }
 
@@ -119,6 +146,10 @@ fn Draft.add(edit self, line: Str) {
         or was.top_plates is none and gives_top_plates(line, @top_plates))
       and (@longest_wall == was.longest_wall
         or was.longest_wall is none and gives_length(line, "longest-wall", @longest_wall))
+      and (@lowest_wall == was.lowest_wall
+        or was.lowest_wall is none and gives_length(line, "lowest-wall", @lowest_wall))
+      and (@tallest_wall == was.tallest_wall
+        or was.tallest_wall is none and gives_length(line, "tallest-wall", @tallest_wall))
       and (every header in was.headers { @headers.has(header) })
       and (every header in @headers { was.headers.has(header) or gives_header(line, header) })
   }
@@ -129,6 +160,8 @@ fn Draft.add(edit self, line: Str) {
       set_once(edit @lumber, (name, lengths.parse_extent(length)))
     ["top-plates", count] => set_once(edit @top_plates, parse_count(count))
     ["longest-wall", length] => set_once(edit @longest_wall, lengths.parse_extent(length))
+    ["lowest-wall", length] => set_once(edit @lowest_wall, lengths.parse_extent(length))
+    ["tallest-wall", length] => set_once(edit @tallest_wall, lengths.parse_extent(length))
     ["header", "up-to", widest, "lumber", lumber, "depth", depth, "plies", plies, "jacks", jacks] =>
       @add_header(HeaderRule {
         widest: lengths.parse_extent(widest),

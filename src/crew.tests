@@ -1,4 +1,4 @@
-import ./samples { blanks, usual_rules }
+import ./samples { any_height_rules, blanks, usual_rules }
 
 expect parse(usual_rules) == Rules {
   spacing: 256,
@@ -6,6 +6,8 @@ expect parse(usual_rules) == Rules {
   thickness: 24,
   top_plates: 2,
   longest_wall: 11_520,
+  lowest_wall: 384,
+  tallest_wall: 3072,
   headers: [
     HeaderRule { widest: 768, lumber: "2x6", depth: 88, plies: 2, jacks: 1 },
     HeaderRule { widest: 1536, lumber: "2x10", depth: 148, plies: 2, jacks: 2 },
@@ -29,7 +31,7 @@ test "bad rules are explained" {
   expect explanation("spacing 0") == "line 1: `0` has to be more than zero"
   expect explanation("spacing 16\nspacing 24") == "line 2: this rule was already given"
   expect explanation("top-plates 0") == "line 1: `0` isn't a count from 1 to 255"
-  expect explanation(usual_rules.replace("8'", "48")) == `line 8: there's already a header for 48"`
+  expect explanation(usual_rules.replace("8'", "48")) == `line 10: there's already a header for 48"`
   expect explanation(usual_rules.replace("spacing 16", "spacing 3")) == "accepted"
   expect explanation(usual_rules.replace("spacing 16", "spacing 2-15/16"))
     == "the spacing has to be at least twice the lumber's thickness"
@@ -54,6 +56,8 @@ test "a crew's own rules aren't moved toward the usual ones" {
     thickness: 25,
     top_plates: 1,
     longest_wall: 3840,
+    lowest_wall: none,
+    tallest_wall: none,
     headers: [HeaderRule { widest: 576, lumber: "LVL", depth: 116, plies: 3, jacks: 4 }],
   }
 }
@@ -62,4 +66,19 @@ test "a line is a comment just if the first thing that shows on it is a #" {
   indent = each(blanks).repeat(each(1, 2))
   expect parse("{usual_rules}{indent}# spacing 24\n{indent}") == parse(usual_rules)
   expect parse(usual_rules.replace("2x4", "2x4#2")).lumber == "2x4#2"
+}
+
+test "a limit on height is a length above zero, and is given once" {
+  rule = each("lowest-wall", "tallest-wall")
+  expect explanation("{any_height_rules}{rule} 8'") == "accepted"
+  expect explanation("{rule} 8'\n{rule} 8'") == "line 2: this rule was already given"
+  expect explanation("{rule} 0") == "line 1: `0` has to be more than zero"
+  expect explanation("{rule} 8ft").starts_with("line 1: `8ft` isn't a length")
+  expect explanation(rule) == "line 1: `{rule}` isn't a rule"
+}
+
+test "the lowest wall may equal the tallest, but not be above it" {
+  expect explanation("{any_height_rules}lowest-wall 96\ntallest-wall 8'") == "accepted"
+  expect explanation("{any_height_rules}lowest-wall 96-1/16\ntallest-wall 8'")
+    == "`lowest-wall` can't be above `tallest-wall`"
 }

@@ -35,6 +35,9 @@ pub type Frame {
   pub readonly rules: Rules,
   pub readonly pieces: List<Piece>,
 }
+  // The wall's height is within the crew's limits.
+  claim if @rules.lowest_wall is some(lowest) { lowest <= @elevation.height }
+  claim if @rules.tallest_wall is some(tallest) { @elevation.height <= tallest }
   // Nothing passes through an opening, apart from the bottom plate across a doorway.
   claim every piece in @pieces {
     every opening in @elevation.openings {
@@ -118,6 +121,8 @@ spec fn leave_no_gap(pieces: [Piece], region: Area, rules: Rules) -> Bool {
 // Why the crew's rules can't frame a wall. Each index is an opening's.
 pub type Problem =
   | wall_too_long
+  | below_lowest_wall(limit: Int)
+  | above_tallest_wall(limit: Int)
   | wall_too_short
   | wall_too_low
   | no_header(index: Int)
@@ -131,6 +136,13 @@ pub fn frame(elevation: Elevation, rules: Rules) -> Frame {
   claim if succeeds { result.elevation == elevation and result.rules == rules }
 
   if elevation.length > rules.longest_wall { fail Problem.wall_too_long }
+  if rules.lowest_wall is some(limit) and elevation.height < limit {
+    fail Problem.below_lowest_wall(limit)
+  }
+
+  if rules.tallest_wall is some(limit) and elevation.height > limit {
+    fail Problem.above_tallest_wall(limit)
+  }
 
   // This is the space between the plates.
   inside = Area {
@@ -529,6 +541,8 @@ proof fn uprights_are_lumber(pieces: [Piece], positions: [Int], row: Area, rules
 pub fn Problem.explanation(self, wall: Wall, rules: Rules) -> Text {
   match self {
     :wall_too_long => "the crew's longest wall is {in_feet(rules.longest_wall)}"
+    :below_lowest_wall(limit) => "the crew's lowest wall is {in_feet(limit)}"
+    :above_tallest_wall(limit) => "the crew's tallest wall is {in_feet(limit)}"
     :wall_too_short => "the wall is too short for a stud at each end"
     :wall_too_low => "the wall is too low for studs between its plates"
     :no_header(index) => "the crew's rules have no header as wide as {wall.opening_name(index)}"

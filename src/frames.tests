@@ -1,4 +1,4 @@
-import ./samples { Sketch, usual_rules }
+import ./samples { Sketch, any_height_rules, usual_rules }
 
 // Lists the pieces in a role, each as its left face, its bottom, its width and its height.
 fn pieces_of(code: Str, role: Role) -> Text {
@@ -49,8 +49,8 @@ test "a header or a sill that touches a plate has no cripples" {
   expect pieces_of("64x96 | W24x84-1/2 S3 L20", each(Role.cripple_above, Role.cripple_below)) == ""
 }
 
-fn explanation(code: Str) -> Text {
-  (wall, rules) = (codes.parse("A: {code}"), crew.parse(usual_rules))
+fn explanation(code: Str, rules_text: Str = usual_rules) -> Text {
+  (wall, rules) = (codes.parse("A: {code}"), crew.parse(rules_text))
   elevation = elevations.resolve(wall)
   _ = frame(elevation, rules) catch problem { return problem.explanation(wall, rules) }
   "framed"
@@ -60,7 +60,8 @@ test "a wall that can't be framed is explained" {
   expect explanation("60'x96") == "framed"
   expect explanation("60'1/16x96") == "the crew's longest wall is 60'"
   expect explanation("2x96") == "the wall is too short for a stud at each end"
-  expect explanation("96x4-1/2") == "the wall is too low for studs between its plates"
+  expect explanation("96x4-1/2", any_height_rules)
+    == "the wall is too low for studs between its plates"
   expect explanation("200x96 | D97x80 L9") == "the crew's rules have no header as wide as door 1"
   expect explanation("96x96 | D30x88 L9")
     == `the header of door 1 needs 1/2" more room below the top plate`
@@ -73,6 +74,15 @@ test "a wall that can't be framed is explained" {
     == `for its jacks and king to fit, door 1 has to be 1/2" farther from the wall's right end`
   expect explanation("96x96 | D30x80 L9 | D30x80 P5")
     == `for its jacks and king to fit, door 2 has to be 1" farther from door 1`
+}
+
+test "each limit on height holds without the other" {
+  (only_lowest, only_tallest) =
+    ("{any_height_rules}lowest-wall 30", "{any_height_rules}tallest-wall 30")
+  expect explanation("16'x8", only_lowest) == `the crew's lowest wall is 2'6"`
+  expect explanation("16'x97'", only_lowest) == "framed"
+  expect explanation("16'x8", only_tallest) == "framed"
+  expect explanation("16'x97'", only_tallest) == `the crew's tallest wall is 2'6"`
 }
 
 // Returns a located wall that has enough room around each opening for the sample headers.
@@ -105,7 +115,14 @@ test "a wall with room is framed, with no piece inside another or hanging loose"
   spacing: Spacing,
   top_plates: Plates,
 ) {
-  rules = Rules { ..crew.parse(usual_rules), thickness, spacing, top_plates, longest_wall: 20_000 }
+  rules = Rules {
+    ..crew.parse(any_height_rules),
+    thickness,
+    spacing,
+    top_plates,
+    longest_wall: 20_000,
+  }
+
   wall = codes.parse(roomy(sketch, rules).code())
   pieces = frame(elevations.resolve(wall), rules).pieces
   boards = pieces.map(piece => piece.area)

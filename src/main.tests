@@ -1,6 +1,6 @@
 // These tests run the real main, and the real Python, on a simulated machine.
 import server/scenarios { CommandResult, run_command, start_command, write_file }
-import ./samples { usual_rules }
+import ./samples { any_height_rules, usual_rules }
 
 fn with_tool(scene: fn()) {
   scenarios.run(main, autostart: false, files: [("rules", usual_rules), ("plan", "A: 3x96")], scene)
@@ -287,5 +287,133 @@ test "a loose line refuses the wall before it, past blanks and comments" with sc
     stderr = "wallcode: no cut list for the walls on lines 1, 2, 5, 6, 7, 8\n"
     expect run_command("--rules rules", input: input)
       == CommandResult { exit_code: 1, stdout, stderr }
+  })
+}
+
+test "a wall at a limit on height is framed, and one beyond it is refused" with scenarios {
+  with_tool(() => {
+    input = """
+      Tall: 16'x97'
+      Low: 16'x8
+      Knee: 2'x2'
+      Under: 2'x23-15/16
+      Stair: 2'x16'
+      Over: 2'x192-1/16
+      Long: 61'x97'
+      Flat: 4'x4
+
+      """
+    stdout = """
+      == Line 1 ==
+      Tall: 16'x97'
+
+      NO CUT LIST: the crew's tallest wall is 16'
+
+      == Line 2 ==
+      Low: 16'x8
+
+      NO CUT LIST: the crew's lowest wall is 2'
+
+      == Line 3 ==
+      Knee: 2'x2'
+
+      Tape marks: hook the left end, and stand each piece to the right of its mark
+        0"       0"         stud
+        15-1/4"  1'3-1/4"   stud
+        22-1/2"  1'10-1/2"  stud
+
+      Cut list
+        1  2x4  24"      2'        bottom plate
+        2  2x4  24"      2'        top plate
+        3  2x4  19-1/2"  1'7-1/2"  stud
+
+      == Line 4 ==
+      Under: 2'x23-15/16
+
+      NO CUT LIST: the crew's lowest wall is 2'
+
+      == Line 5 ==
+      Stair: 2'x16'
+
+      Tape marks: hook the left end, and stand each piece to the right of its mark
+        0"       0"         stud
+        15-1/4"  1'3-1/4"   stud
+        22-1/2"  1'10-1/2"  stud
+
+      Cut list
+        1  2x4  24"       2'         bottom plate
+        2  2x4  24"       2'         top plate
+        3  2x4  187-1/2"  15'7-1/2"  stud
+
+      == Line 6 ==
+      Over: 2'x192-1/16
+
+      NO CUT LIST: the crew's tallest wall is 16'
+
+      == Line 7 ==
+      Long: 61'x97'
+
+      NO CUT LIST: the crew's longest wall is 60'
+
+      == Line 8 ==
+      Flat: 4'x4
+
+      NO CUT LIST: the crew's lowest wall is 2'
+
+      == Total for 2 walls ==
+      This leaves out the walls on lines 1, 2, 4, 6, 7, 8.
+
+      Cut list
+        2  2x4  24"       2'         bottom plate
+        4  2x4  24"       2'         top plate
+        3  2x4  187-1/2"  15'7-1/2"  stud
+        3  2x4  19-1/2"   1'7-1/2"   stud
+
+      """
+    stderr = "wallcode: no cut list for the walls on lines 1, 2, 4, 6, 7, 8\n"
+    expect run_command("--rules rules", input: input)
+      == CommandResult { exit_code: 1, stdout, stderr }
+  })
+}
+
+test "without a lowest wall, a low one is framed" with scenarios {
+  with_tool(() => {
+    write_file("rules", "{any_height_rules}tallest-wall 109-1/8\n")
+    input = """
+      Curb: 2'x8
+      Over: 2'x109-3/16
+
+      """
+    stdout = """
+      == Line 1 ==
+      Curb: 2'x8"
+
+      Tape marks: hook the left end, and stand each piece to the right of its mark
+        0"       0"         stud
+        15-1/4"  1'3-1/4"   stud
+        22-1/2"  1'10-1/2"  stud
+
+      Cut list
+        1  2x4  24"     2'      bottom plate
+        2  2x4  24"     2'      top plate
+        3  2x4  3-1/2"  3-1/2"  stud
+
+      == Line 2 ==
+      Over: 2'x109-3/16
+
+      NO CUT LIST: the crew's tallest wall is 9'1-1/8"
+
+      """
+    stderr = "wallcode: no cut list for the wall on line 2\n"
+    expect run_command("--rules rules", input: input)
+      == CommandResult { exit_code: 1, stdout, stderr }
+  })
+}
+
+test "rules whose lowest wall is above their tallest can't be used" with scenarios {
+  with_tool(() => {
+    write_file("rules", "{any_height_rules}tallest-wall 8'\nlowest-wall 96-1/16\n")
+    expect run_command("--rules rules", input: "Stub: 2'x8'\n")
+      == bad_input("rules: `lowest-wall` can't be above `tallest-wall`")
   })
 }

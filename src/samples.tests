@@ -4,6 +4,7 @@ import ./areas { Area }
 import ./elevations { RoughOpening }
 
 pub const usual_rules: Str = embed "../examples/crew.rules"
+pub const any_height_rules: Text = usual_rules.replace("lowest-wall 2'\ntallest-wall 16'\n", "")
 
 // Each character that leaves a line blank.
 pub const blanks: List<Text> = all_blanks()

@@ -150,3 +150,15 @@ test "an explanation names the right neighbors among several openings" {
   OldTools.read_dimensions.answer_next(found)
   expect outcome(two_doors) == "the old reader disagrees about door 2"
 }
+
+test "a wall's height is explained after contradictions and its length, and before its framing" {
+  (height, limit) = each(("23", "lowest wall is 2'"), ("97'", "tallest wall is 16'"))
+  expect outcome("A: 96x{height} | D30x9 L10 R55").starts_with("the measurements of door 1")
+  expect outcome("A: 96x{height} | D30x98' L10").ends_with("past the wall's top")
+  expect outcome("A: 96x{height} | D30x9").starts_with("nothing ties door 1")
+  expect outcome("A: 61'x{height}") == "the crew's longest wall is 60'"
+  expect outcome("A: 2x{height}") == "the crew's {limit}"
+  for opening in ["D97x9 L9", "D30x9 L1", "D30x1 L9", "W30x9 S2 L9", "D30x{height} L9"] {
+    expect outcome("A: 200x{height} | {opening}") == "the crew's {limit}"
+  }
+}

@@ -24,7 +24,7 @@ WALLS = 2000
 # These are as in examples/crew.rules.
 SPACING, THICKNESS = 16, Fraction(3, 2)
 HEADERS = [Header(48, "2x6", Fraction(11, 2), 2, 1), Header(96, "2x10", Fraction(37, 4), 2, 2)]
-CREW = Crew(SPACING, "2x4", THICKNESS, 2, 720, HEADERS)
+CREW = Crew(SPACING, "2x4", THICKNESS, 2, 720, HEADERS, 24, 192)
 
 rng = random.Random(1)
 

@@ -47,7 +47,10 @@ def random_crew():
         for widest, lumber in zip(rng.sample(range(200, 1600), rng.randint(0, 4)), lumbers)
     ]
     top_plates, longest_wall = rng.randint(1, 3), inches(300, 600)
-    return Crew(spacing, rng.choice(lumbers), thickness, top_plates, longest_wall, headers)
+    lumber = rng.choice(lumbers)
+    lowest = rng.choice([None, None, inches(4, 24)])
+    tallest = rng.choice([None, None, inches(96, 144)])
+    return Crew(spacing, lumber, thickness, top_plates, longest_wall, headers, lowest, tallest)
 
 
 def write_rules(crew):
@@ -61,6 +64,10 @@ def write_rules(crew):
         f" depth {write_length(header.depth)} plies {header.plies} jacks {header.jacks}"
         for header in crew.headers
     ]
+    for name, limit in [("lowest-wall", crew.lowest_wall), ("tallest-wall", crew.tallest_wall)]:
+        if limit:
+            lines.append(f"{name} {write_length(limit)}")
+
     rng.shuffle(lines)
     return "\n".join(lines)
 
@@ -83,7 +90,8 @@ def random_wall(crew):
         edge, ceiling = left + width + reach, max(ceiling, top + header.depth)
 
     lengths = [edge + thickness, edge + 2 * thickness, max(edge + thickness, crew.longest_wall)]
-    height = near([ceiling + plates], ceiling + plates + inches(0, 30))
+    heights = [ceiling + plates, *filter(None, [crew.lowest_wall, crew.tallest_wall])]
+    height = near(heights, ceiling + plates + inches(0, 30))
     return near(lengths, edge + inches(8, 100)), height, holes
 
 
@@ -165,5 +173,5 @@ for _ in range(CREWS):
         failure.add_note(write_rules(crew))
         raise
 
-# The walls have reached every outcome: a frame, a contradiction and the model's seven refusals.
-assert len(outcomes) == 9 and outcomes["framed"] > CREWS * WALLS // 3, outcomes
+# The walls have reached every outcome: a frame, a contradiction and the model's nine refusals.
+assert len(outcomes) == 11 and outcomes["framed"] > CREWS * WALLS // 3, outcomes

@@ -26,6 +26,8 @@ class Crew:
     top_plates: int
     longest_wall: Fraction
     headers: list[Header]
+    lowest_wall: Fraction | None
+    tallest_wall: Fraction | None
 
     def header_for(self, width):
         enough = [header for header in self.headers if header.widest >= width]
@@ -83,6 +85,8 @@ def frame(wall, holes, crew):
     thickness = crew.thickness
     ceiling = wall.height - crew.top_plates * thickness
     need(wall.length <= crew.longest_wall, "too long")
+    need(crew.lowest_wall is None or wall.height >= crew.lowest_wall, "below the lowest")
+    need(crew.tallest_wall is None or wall.height <= crew.tallest_wall, "above the tallest")
     need(ceiling > thickness, "too low")
     add("bottom plate", [0], wall.length)
     add("top plate", [0] * crew.top_plates, wall.length)
