@@ -9,9 +9,12 @@ tmp/main.foreign beside the program.
 
     tmp/main --rules examples/crew.rules examples/house.plan
 
-Each wall gets its rewritten code, its rough openings, its tape marks and its cut list, and a total
-comes last. A wall that can't be read, resolved or framed gets an explanation instead, and is left
-out of the total. The plan's file is never changed. Without one, it reads standard input:
+Each wall gets its rewritten code, its rough openings, its tape marks and its cut list. Then, for
+each door and each window with `S0`, a line says where to saw out the bottom plate once the wall
+stands. The cut list still has the whole plate. A total comes last.
+
+A wall that can't be read, resolved or framed gets an explanation instead, and is left out of the
+total. The plan's file is never changed. Without one, the program reads standard input:
 
     $ echo 'Porch: 96x96 | D30x80 L10 R55' | tmp/main --rules examples/crew.rules
     == Line 1 ==
@@ -107,6 +110,10 @@ proved of a row by itself. That a whole wall has just those studs and cripples i
 each such cut, with its whole quantity. The total counts exactly the boards of the framed walls.
 These proofs stop at the rows and the counts, so turning them into text is only tested.
 
+**Sawing out the bottom plate** has a line written for exactly the openings that reach the floor,
+and so for every opening that any lumber crosses. The lines' words, lengths and order are only
+tested, and so is putting them on the sheet.
+
 **A refused wall** has no sheet written for it, and the run doesn't succeed.
 
 ## What's checked on every run
@@ -117,12 +124,13 @@ that fails either check is refused, and it's proved that no framed wall skips th
 - Reading and writing lengths, which are whole numbers of sixteenths throughout. Every mark on a
   100-foot tape is tried.
 - Reading codes, and the line breaks of a plan or of the rules.
-- That good rules and good walls aren't refused.
-- All that's printed: the openings, the tape marks, the cut lists, the explanations, and the exit
-  codes.
+- That good rules and good walls aren't refused, and that a `lowest-wall` above `tallest-wall` is.
+- All that's printed: the openings, the tape marks, the cut lists, the lines about sawing, the
+  explanations, and the exit codes.
 - All of the Python.
 
 test/model.py is a second, plain framer. test/many_crews.py writes the rules of 60 random crews, and
-checks that the built program refuses the same walls as the model, and prints the same marks, boards
-and total for the rest. test/large_plan.py does that for a plan of 2,000 good walls under the sample
-rules. The model follows this page and NOTES.md, so it would share a mistake in them.
+checks that the built program refuses the same walls as the model, and prints the same marks,
+boards, places to saw and total for the rest. test/large_plan.py does that for a plan of 2,000 good
+walls under the sample rules. The model follows this page and NOTES.md, so it would share a mistake
+in them.

@@ -1,6 +1,7 @@
 // Writes the sheet that a volunteer takes to the saw and the plates.
 import printf
 import unicode
+import ./areas { overlap }
 import ./cuts { Cut, CutList, boards_like }
 import ./frames { Piece }
 import ./lengths { in_feet, in_inches }
@@ -15,6 +16,18 @@ pub fn wall_sheet(checked: CheckedWall) -> Text {
     }
   }
 
+  // The plate is sawn out at exactly the openings that reach the floor.
+  claim every index, opening in checked.frame.elevation.openings {
+    (saw_out_line(_, index) called) == (opening.area.bottom == 0)
+  }
+
+  // No lumber is left across an opening without a word.
+  claim every index, opening in checked.frame.elevation.openings {
+    every piece in checked.frame.pieces {
+      if overlap(piece.area, opening.area) { saw_out_line(_, index) called }
+    }
+  }
+
   var cut_list = CutList.new()
   cut_list.add(checked.frame.pieces)
 
@@ -22,6 +35,8 @@ pub fn wall_sheet(checked: CheckedWall) -> Text {
   if not checked.wall.openings.is_empty() { sections.push(openings_section(checked)) }
   sections.push(marks_section(checked.frame.pieces))
   sections.push(cuts_section(cut_list))
+  saw_outs = saw_outs_section(checked)
+  if not saw_outs.is_empty() { sections.push(saw_outs) }
   sections.join("\n")
 }
 
@@ -65,6 +80,21 @@ pub fn cuts_section(cut_list: CutList) -> Text {
   }
 
   section("Cut list", rows)
+}
+
+fn saw_outs_section(checked: CheckedWall) -> Text {
+  var text = ""
+  for index, opening in checked.frame.elevation.openings {
+    if opening.area.bottom == 0 { text.add(saw_out_line(checked, index)) }
+  }
+
+  text
+}
+
+fn saw_out_line(checked: CheckedWall, index: Int) -> Text {
+  area = checked.frame.elevation.openings[index].area
+  "Once the wall stands, saw out the bottom plate from {in_inches(area.left)} "
+    + "to {in_inches(area.right)} for {checked.wall.opening_name(index)}.\n"
 }
 
 fn section(title: Str, rows: [List<Text>]) -> Text {

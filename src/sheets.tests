@@ -36,6 +36,42 @@ expect sheet("Bath: 64x97-1/8 | W24x40 S40 L20") == """
 
   """
 
+expect sheet("Hall: 8'x97-1/8 | D32x82-1/2 L24") == """
+  Hall: 8'x8'1-1/8" | D2'8"x6'10-1/2" L2'
+
+  Rough openings, which the old reader agrees with
+            left  right  bottom  top
+    door 1  24"   56"    0"      82-1/2"
+
+  Tape marks: hook the left end, and stand each piece to the right of its mark
+    0"       0"         stud
+    15-1/4"  1'3-1/4"   stud
+    21"      1'9"       king
+    22-1/2"  1'10-1/2"  jack
+    31-1/4"  2'7-1/4"   cripple above
+    47-1/4"  3'11-1/4"  cripple above
+    56"      4'8"       jack
+    57-1/2"  4'9-1/2"   king
+    63-1/4"  5'3-1/4"   stud
+    79-1/4"  6'7-1/4"   stud
+    94-1/2"  7'10-1/2"  stud
+
+  Cut list
+    1  2x4  96"      8'        bottom plate
+    2  2x4  96"      8'        top plate
+    5  2x4  92-5/8"  7'8-5/8"  stud
+    2  2x4  92-5/8"  7'8-5/8"  king
+    2  2x4  81"      6'9"      jack
+    2  2x6  35"      2'11"     header
+    2  2x4  6-1/8"   6-1/8"    cripple above
+
+  Once the wall stands, saw out the bottom plate from 24" to 56" for door 1.
+
+  """
+
+// This window's sill lies on the bottom plate.
+expect not sheet("Low: 64x96 | W24x40 S3 L20").contains("saw out")
+
 expect not sheet("Plain: 32x96").contains("openings")
 expect sheet("A\x1b[2J: 32x96").starts_with("A\u{fffd}[2J: ")
 expect sheet("Front\twall: 32x96").starts_with("Front\twall: ")

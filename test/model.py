@@ -132,3 +132,13 @@ def marks(boards):
 
 def cuts(boards):
     return Counter((board.role, board.lumber, board.length) for board in boards)
+
+
+def saw_outs(holes):
+    """Returns the edges and the name of each opening that reaches the floor, from left to right."""
+    names = {"D": "door", "W": "window"}
+    return sorted(
+        (hole.left, hole.right, f"{names[hole.kind]} {number}")
+        for number, hole in enumerate(holes, 1)
+        if hole.kind == "D" or hole.bottom == 0
+    )

@@ -6,6 +6,10 @@ from collections import Counter
 import model
 from wallcodes import Dimensions, read_length
 
+SAW_OUT = re.compile(
+    r'Once the wall stands, saw out the bottom plate from ([-/\d]+") to ([-/\d]+") for (.*)\.'
+)
+
 
 def split_sheets(output):
     """Returns what's under each heading."""
@@ -53,8 +57,17 @@ def read_cuts(sheet):
     return cuts
 
 
+def read_saw_outs(sheet):
+    """Reads all that follows the cut list."""
+    _, _, rest = sheet[sheet.index("Cut list"):].partition("\n\n")
+    matches = [SAW_OUT.fullmatch(line) for line in rest.rstrip("\n").splitlines()]
+    assert all(matches), sheet
+    return [(read_length(match[1]), read_length(match[2]), match[3]) for match in matches]
+
+
 def expect_sheet(sheet, holes, boards):
     """Checks that a sheet has just these openings and boards."""
     assert read_openings(sheet) == holes, sheet
     assert read_marks(sheet) == model.marks(boards), sheet
     assert read_cuts(sheet) == model.cuts(boards), sheet
+    assert read_saw_outs(sheet) == model.saw_outs(holes), sheet
