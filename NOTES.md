@@ -20,6 +20,10 @@ None.
     line has no colon, and is neither blank nor a comment.
 11. No wall is framed whose height is outside the crew's limits.
 12. A sheet says to saw out the bottom plate at exactly the openings that reach the floor.
+13. The boards ordered are all in stock, and yield exactly the framed walls' pieces, kerfs counted.
+14. A plate's pieces make up the whole plate, and every splice is centered on an upright or sawn out
+    with a doorway.
+15. Splices in neighboring top plates are at least `plate-lap` apart.
 
 ## Other rules
 - In a plan and in the rules, a line ends at LF, CR LF, CR, a vertical tab, or Unicode's next line,
@@ -29,7 +33,9 @@ None.
 - Openings that overlap, are listed out of order or run past the wall are contradictions too.
 - A refused wall gets one explanation, the first of these that applies: a loose line after it, a code
   that can't be read, measurements that contradict each other or don't place an opening, the old
-  reader's disagreement, `longest-wall`, `lowest-wall` or `tallest-wall`, and then any other.
+  reader's disagreement, `longest-wall`, `lowest-wall` or `tallest-wall`, any other fault in the
+  frame, the old writer's disagreement, a piece that's too long for the stock, and a plate that has
+  no place for a splice.
 - A fraction has to be less than 1, and the inches after feet less than 12, to catch slips like 11/2.
 - A stud that's pushed off the layout by another upright stands against it, or is left out if the
   spacing holds without it.
@@ -41,7 +47,15 @@ None.
   layout or the spacing calls for them, so a narrow header may have none.
 - A sill has a cripple under each end, unless it lies on the bottom plate. A window with `S0` is
   framed like a door.
-- There's no extra lumber for corners, partitions or lapped top plates, and none for saw cuts.
+- There's no extra lumber for corners, partitions or top plates that lap onto another wall. Only the
+  lumber order allows for saw cuts, and it allows nothing for trimming a board's ends.
+- `kerf` or `plate-lap` without any `stock` line is refused, like any other incomplete stock rules.
+- A `stock` line's lumber has to be spelled exactly as in the other rules. Its lengths are compared
+  by value, so `8' 96` repeats one.
+- A bottom piece that starts at a doorway's right edge can't end in that doorway.
+- `plate-lap` doesn't keep the bottom plate's splices from the top plates', or one plate's splices
+  from each other.
+- A bottom piece that lies wholly in a doorway is still listed and ordered.
 - Control characters and direction marks are printed as U+FFFD, apart from the tabs in a code.
 - Two walls may have the same name, and both count in the total.
 - The total is printed only if at least two walls were framed.
