@@ -8,3 +8,9 @@ tallest-wall 16'
 
 header up-to 4' lumber 2x6  depth 5-1/2 plies 2 jacks 1
 header up-to 8' lumber 2x10 depth 9-1/4 plies 2 jacks 2
+
+stock 2x4 92-5/8 8' 12' 16'
+stock 2x6 8' 12'
+stock 2x10 8' 12'
+kerf 1/8
+plate-lap 4'

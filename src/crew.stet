@@ -1,6 +1,7 @@
 // The crew's framing rules, and the file that they're written in.
-import ./lengths { Extent, in_inches }
-import ./rule_lines { gives_header, gives_length, gives_lumber, gives_top_plates }
+import ./lengths { Extent, Length, in_inches }
+import ./rule_lines { gives_header, gives_length, gives_lumber, gives_stock, gives_top_plates }
+import ./stocks { BoardLengths, Stock }
 
 pub type Count = Int where 1 <= it <= 255
 
@@ -13,6 +14,7 @@ pub data Rules {
   lowest_wall: Extent?,  // These two limit a wall's height, plates included.
   tallest_wall: Extent?,
   headers: List<HeaderRule>,
+  stock: Stock?,  // Without it, plates are whole and no lumber is ordered.
 } where spacing >= 2 * thickness
 
 // How to frame openings up to a width.
@@ -41,6 +43,9 @@ type Draft {
   lowest_wall: Extent? = none,
   tallest_wall: Extent? = none,
   headers: List<HeaderRule> = [],
+  boards: Map<Text, BoardLengths> = Map(),
+  kerf: Length? = none,
+  plate_lap: Extent? = none,
 }
 
 // No rule has a default, since a wrong guess would be built.
@@ -55,6 +60,9 @@ pub fn parse(text: Str) -> Rules {
       lowest_wall: result.lowest_wall,
       tallest_wall: result.tallest_wall,
       headers: result.headers,
+      boards: result.stock?.boards else Map(),
+      kerf: result.stock?.kerf,
+      plate_lap: result.stock?.plate_lap,
     }.is_read_from(text.lines())
   }
 
@@ -91,6 +99,7 @@ pub fn parse(text: Str) -> Rules {
     fail BadRules { explanation: "`lowest-wall` can't be above `tallest-wall`" }
   }
 
+  stock = draft.stock(lumber)
   Rules {
     spacing,
     lumber,
@@ -100,7 +109,24 @@ pub fn parse(text: Str) -> Rules {
     lowest_wall: draft.lowest_wall,
     tallest_wall: draft.tallest_wall,
     headers: draft.headers,
+    stock,
   }
+}
+
+// The lines about stock are given together or not at all.
+fn Draft.stock(self, stud_lumber: Str) -> Stock? {
+  if @boards.is_empty() and @kerf is none and @plate_lap is none { return none }
+
+  kerf = @kerf else fail missing("kerf 1/8")
+  plate_lap = @plate_lap else fail missing("plate-lap 4'")
+  @check_stocked(stud_lumber)
+  for header in @headers { @check_stocked(header.lumber) }
+
+  Stock { boards: @boards, kerf, plate_lap }
+}
+
+fn Draft.check_stocked(self, lumber: Str) {
+  if not @boards.has(lumber) { fail missing("stock {lumber} 8' 12'") }
 }
 
 // Each line is blank, is a comment or gives one of these rules, and each rule has such a line.
@@ -118,6 +144,11 @@ spec fn Draft.is_read_from(self, lines: [Str]) -> Bool {
     and every header in @headers {
       any line in lines { gives_header(line, header) }
     }
+    and every lumber, boards in @boards {
+      any line in lines { gives_stock(line, lumber, boards) }
+    }
+    and (@kerf is none or any line in lines { gives_length(line, "kerf", @kerf) })
+    and (@plate_lap is none or any line in lines { gives_length(line, "plate-lap", @plate_lap) })
 }
 
 spec fn Draft.follows(self, line: Str) -> Bool {
@@ -128,6 +159,9 @@ spec fn Draft.follows(self, line: Str) -> Bool {
     or gives_length(line, "lowest-wall", @lowest_wall)
     or gives_length(line, "tallest-wall", @tallest_wall)
     or any header in @headers { gives_header(line, header) }
+    or any lumber, boards in @boards { gives_stock(line, lumber, boards) }
+    or gives_length(line, "kerf", @kerf)
+    or gives_length(line, "plate-lap", @plate_lap)
 }
 
 fn missing(sample: Str) -> BadRules {
@@ -152,9 +186,17 @@ fn Draft.add(edit self, line: Str) {
         or was.tallest_wall is none and gives_length(line, "tallest-wall", @tallest_wall))
       and (every header in was.headers { @headers.has(header) })
       and (every header in @headers { was.headers.has(header) or gives_header(line, header) })
+      and (every lumber, boards in was.boards { @boards.get(lumber) == boards })
+      and (every lumber, boards in @boards {
+        was.boards.get(lumber) == boards or gives_stock(line, lumber, boards)
+      })
+      and (@kerf == was.kerf or was.kerf is none and gives_length(line, "kerf", @kerf))
+      and (@plate_lap == was.plate_lap
+        or was.plate_lap is none and gives_length(line, "plate-lap", @plate_lap))
   }
 
-  match line.words().list() {
+  words = line.words().list()
+  match words {
     ["spacing", length] => set_once(edit @spacing, lengths.parse_extent(length))
     ["lumber", name, "thickness", length] =>
       set_once(edit @lumber, (name, lengths.parse_extent(length)))
@@ -170,6 +212,9 @@ fn Draft.add(edit self, line: Str) {
         plies: parse_count(plies),
         jacks: parse_count(jacks),
       })
+    ["stock", lumber, _, ..] => @add_stock(lumber, parse_board_lengths(words[2..]))
+    ["kerf", length] => set_once(edit @kerf, lengths.parse(length))
+    ["plate-lap", length] => set_once(edit @plate_lap, lengths.parse_extent(length))
     else => fail BadRules { explanation: "`{line.trim()}` isn't a rule" }
   }
 }
@@ -180,6 +225,25 @@ fn Draft.add_header(edit self, take header: HeaderRule) {
   }
 
   @headers.push(header)
+}
+
+fn Draft.add_stock(edit self, lumber: Str, take boards: BoardLengths) {
+  if @boards.has(lumber) {
+    fail BadRules { explanation: "there's already stock for {lumber}" }
+  }
+
+  @boards[lumber] = boards
+}
+
+fn parse_board_lengths(words: [Str]) -> BoardLengths {
+  var boards = List<Extent>()
+  for word in words {
+    length = lengths.parse_extent(word)
+    if boards.has(length) { fail BadRules { explanation: "`{word}` repeats a length" } }
+    boards.push(length)
+  }
+
+  boards
 }
 
 fn set_once<T>(edit rule: T?, take value: T) {

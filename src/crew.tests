@@ -1,4 +1,4 @@
-import ./samples { any_height_rules, blanks, usual_rules }
+import ./samples { any_height_rules, blanks, stocked_rules, usual_rules }
 
 expect parse(usual_rules) == Rules {
   spacing: 256,
@@ -12,6 +12,7 @@ expect parse(usual_rules) == Rules {
     HeaderRule { widest: 768, lumber: "2x6", depth: 88, plies: 2, jacks: 1 },
     HeaderRule { widest: 1536, lumber: "2x10", depth: 148, plies: 2, jacks: 2 },
   ],
+  stock: none,
 }
 
 test "a header is chosen by width, whatever the order of the lines" {
@@ -59,6 +60,7 @@ test "a crew's own rules aren't moved toward the usual ones" {
     lowest_wall: none,
     tallest_wall: none,
     headers: [HeaderRule { widest: 576, lumber: "LVL", depth: 116, plies: 3, jacks: 4 }],
+    stock: none,
   }
 }
 
@@ -82,3 +84,36 @@ test "the lowest wall may equal the tallest, but not be above it" {
   expect explanation("{any_height_rules}lowest-wall 96-1/16\ntallest-wall 8'")
     == "`lowest-wall` can't be above `tallest-wall`"
 }
+
+test "the sample stock is read as it's written" {
+  stock = parse(stocked_rules).stock else panic("the sample has stock")
+  expect stock.boards.keys() == ["2x4", "2x6", "2x10"]
+  expect stock.boards.values() == [[1482, 1536, 2304, 3072], [1536, 2304], [1536, 2304]]
+  expect stock.kerf == 2 and stock.plate_lap == 768
+}
+
+test "any line about stock calls for all of them" {
+  rule = each("kerf", "plate-lap", "stock 2x4", "stock 2x6", "stock 2x10")
+  expect explanation(stocked_rules.replace(rule, "# {rule}")).starts_with("a line like `{rule} ")
+  expect explanation("{usual_rules}{rule} 1").ends_with("is missing")
+}
+
+test "nothing about stock may be repeated" {
+  rule = each("kerf", "plate-lap")
+  expect explanation("{rule} 1\n{rule} 1") == "line 2: this rule was already given"
+  expect explanation("kerf 0\nkerf 0") == "line 2: this rule was already given"
+  expect explanation("stock 4x4 8'\nstock 4x4 12'") == "line 2: there's already stock for 4x4"
+  expect explanation("stock 4x4 8' 12' 96") == "line 1: `96` repeats a length"
+}
+
+test "each line about stock needs a length, and only the kerf may be zero" {
+  rule = each("kerf", "plate-lap", "stock 2x4")
+  expect explanation(rule) == "line 1: `{rule}` isn't a rule"
+  expect explanation("{rule} 8ft").starts_with("line 1: `8ft` isn't a length")
+  expect explanation(each("plate-lap 0", "stock 2x4 8' 0"))
+    == "line 1: `0` has to be more than zero"
+  expect parse(stocked_rules.replace("kerf 1/8", "kerf 0")).stock?.kerf == 0
+}
+
+// Stock of other lumber is allowed.
+expect explanation("{stocked_rules}stock 4x4 8'") == "accepted"

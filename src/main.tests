@@ -1,6 +1,6 @@
 // These tests run the real main, and the real Python, on a simulated machine.
 import server/scenarios { CommandResult, run_command, start_command, write_file }
-import ./samples { any_height_rules, usual_rules }
+import ./samples { any_height_rules, stocked_rules, usual_rules }
 
 fn with_tool(scene: fn()) {
   scenarios.run(main, autostart: false, files: [("rules", usual_rules), ("plan", "A: 3x96")], scene)
@@ -515,5 +515,14 @@ test "the plate is sawn out at each opening that reaches the floor, and not in t
 
       """
     expect run_command("--rules rules", input: input) == CommandResult { stdout }
+  })
+}
+
+test "rules with only some of the lines about stock can't be used" with scenarios {
+  line = each("stock 2x10 8' 12'", "kerf 1/8")
+  with_tool(() => {
+    write_file("rules", stocked_rules.replace(line, ""))
+    expect run_command("--rules rules", input: "East: 12'x97-1/8\n")
+      == bad_input("rules: a line like `{line}` is missing")
   })
 }

@@ -2,7 +2,7 @@
 import ./crew { Count, HeaderRule }
 import ./lengths { Extent }
 
-pub spec fn gives_length(line: Str, name: Str, rule: Extent?) -> Bool {
+pub spec fn gives_length(line: Str, name: Str, rule: Int?) -> Bool {
   line.words().list() is [first, word]
     and first == name
     and rule is some(length)
@@ -43,6 +43,14 @@ pub spec fn gives_header(line: Str, rule: HeaderRule) -> Bool {
     and jacks.parse_digits(10) == rule.jacks
 }
 
-spec fn spells(word: Str, length: Int) -> Bool {
+pub spec fn gives_stock(line: Str, lumber: Str, boards: [Extent]) -> Bool {
+  words = line.words().list()
+  words.size == boards.size + 2
+    and words[0] == "stock"
+    and words[1] == lumber
+    and every i, length in boards { spells(words[i + 2], length) }
+}
+
+pub spec fn spells(word: Str, length: Int) -> Bool {
   lengths.parse(word) returns found and found == length
 }

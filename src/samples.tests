@@ -3,7 +3,10 @@
 import ./areas { Area }
 import ./elevations { RoughOpening }
 
-pub const usual_rules: Str = embed "../examples/crew.rules"
+pub const stocked_rules: Str = embed "../examples/crew.rules"
+
+// These are the sample rules without their last lines, which give the stock.
+pub const usual_rules: Text = stocked_rules.cut_text("\nstock ").0
 pub const any_height_rules: Text = usual_rules.replace("lowest-wall 2'\ntallest-wall 16'\n", "")
 
 // Each character that leaves a line blank.

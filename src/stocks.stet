@@ -1,0 +1,10 @@
+// The boards that a crew can buy, and its rules for cutting and joining them.
+import ./lengths { Extent, Length }
+
+pub type BoardLengths = List<Extent> where not it.is_empty()
+
+pub data Stock {
+  boards: Map<Text, BoardLengths>,  // by lumber, in the order of the `stock` lines
+  kerf: Length,                     // what a saw cut takes out of a board
+  plate_lap: Extent,
+}
