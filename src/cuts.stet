@@ -23,7 +23,7 @@ pub fn CutList.add(edit self, pieces: [Piece]) {
       @quantity(cut) == (old self).quantity(cut) + boards_like(cut, pieces[..done])
     }
 
-    length = if piece.role.is_upright { piece.area.height() } else { piece.area.width() }
+    length = piece.length()
     @counts.get_or_insert(Cut { role: piece.role, lumber: piece.lumber, length }, 0) += piece.plies
   }
 }

@@ -12,6 +12,7 @@ import ./codes { Wall }
 import ./crew { Count, HeaderRule, Rules }
 import ./elevations { Elevation, RoughOpening }
 import ./lengths { in_feet, in_inches }
+import ./stocks { Stock }
 import ./studs
 
 // A cut list has these in this order.
@@ -27,8 +28,14 @@ pub table Role  | title: Str      | is_upright: Bool {
   cripple_below | "cripple below" | true
 }
 
+pub fn Role.is_plate(self) -> Bool { self is :bottom_plate | :top_plate }
+
 // A piece with several plies is that many boards, one behind another.
 pub data Piece { role: Role, area: Area, lumber: Text, plies: Count = 1 }
+
+pub fn Piece.length(self) -> Int {
+  if @role.is_upright { @area.height() } else { @area.width() }
+}
 
 pub type Frame {
   pub readonly elevation: Elevation,
@@ -131,6 +138,9 @@ pub type Problem =
   | opening_too_small(index: Int)
   | no_room_before(index: Int, shortfall: Int)
   | no_room_after(index: Int, shortfall: Int)
+  | longer_than_stock(Piece)
+
+pub fn Problem.is_about_stock(self) -> Bool { self is :longer_than_stock(_) }
 
 pub fn frame(elevation: Elevation, rules: Rules) -> Frame {
   claim if succeeds { result.elevation == elevation and result.rules == rules }
@@ -157,6 +167,7 @@ pub fn frame(elevation: Elevation, rules: Rules) -> Frame {
   // The bottom plate runs across doorways, to hold the wall together until it stands.
   bottom_plate = board(:bottom_plate, Area { ..inside, bottom: 0, top: inside.bottom }, rules)
   middle = fill(inside, elevation, rules)
+  if rules.stock is some(stock) { check_lengths(middle, stock) }
   top = top_plates(Area { ..inside, bottom: inside.top, top: elevation.height }, rules)
   prove every space: Area {
     if is_on_wall(space, elevation) and is_too_wide(space, rules) {
@@ -176,6 +187,14 @@ pub fn frame(elevation: Elevation, rules: Rules) -> Frame {
   }
 
   Frame { elevation, rules, pieces: [bottom_plate] + middle + top }
+}
+
+// Fails with the piece that a cut list would have first, of those that are too long.
+fn check_lengths(pieces: [Piece], stock: Stock) {
+  too_long = pieces.filter(piece => piece.length() > stock.longest_board(piece.lumber))
+  if too_long.min_by(piece => (Int(piece.role), -piece.length())) is some(first) {
+    fail Problem.longer_than_stock(first)
+  }
 }
 
 fn board(role: Role, area: Area, rules: Rules) -> Piece {
@@ -553,6 +572,8 @@ pub fn Problem.explanation(self, wall: Wall, rules: Rules) -> Text {
     :no_room_before(index, more) =>
       crowding(wall.opening_name(index), more, wall.opening_name(index - 1))
     :no_room_after(index, more) => crowding(wall.opening_name(index), more, "the wall's right end")
+    :longer_than_stock(piece) => "no {piece.lumber} in stock is long enough "
+      + "for a {piece.role.title} of {in_inches(piece.length())}"
   }
 }
 

@@ -1,4 +1,4 @@
-import ./samples { Sketch, any_height_rules, usual_rules }
+import ./samples { Sketch, any_height_rules, stocked_rules, usual_rules }
 
 // Lists the pieces in a role, each as its left face, its bottom, its width and its height.
 fn pieces_of(code: Str, role: Role) -> Text {
@@ -83,6 +83,24 @@ test "each limit on height holds without the other" {
   expect explanation("16'x97'", only_lowest) == "framed"
   expect explanation("16'x8", only_tallest) == "framed"
   expect explanation("16'x97'", only_tallest) == `the crew's tallest wall is 2'6"`
+}
+
+test "a piece may be as long as its lumber's longest board, but no longer" {
+  rules = stocked_rules.replace("2x10 8' 12'", "2x10 8' 6'").replace("12' 16'", "12'")
+  expect explanation("12'x148-1/2 | D90x80 L24", rules) == "framed"
+  expect explanation("12'x148-9/16 | D90x80 L24", rules)
+    == `no 2x4 in stock is long enough for a stud of 144-1/16"`
+  expect explanation("12'x148-1/2 | D90-1/16x80 L24", rules)
+    == `no 2x10 in stock is long enough for a header of 96-1/16"`
+}
+
+test "of the pieces that are too long, the cut list's first is named" {
+  rules = stocked_rules.replace("2x6 8' 12'", "2x6 2'")
+  openings = "D30x80 L9 | D40x80 P9 | D60x80 P9"
+  expect explanation("16'x96 | {openings}", rules)
+    == `no 2x6 in stock is long enough for a header of 43"`
+  expect explanation("16'x96 | {openings}", rules.replace("92-5/8 8' 12' 16'", "2'"))
+    == `no 2x4 in stock is long enough for a stud of 91-1/2"`
 }
 
 // Returns a located wall that has enough room around each opening for the sample headers.

@@ -8,3 +8,7 @@ pub data Stock {
   kerf: Length,                     // what a saw cut takes out of a board
   plate_lap: Extent,
 }
+
+pub fn Stock.longest_board(self, lumber: Str) -> Extent {
+  @boards.get(lumber)?.max() else panic("the rules have stock for each lumber that they name")
+}

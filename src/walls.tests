@@ -1,11 +1,11 @@
 // These tests call the real Python, apart from the answers that they set themselves.
 import glue
 import ./areas { Area }
-import ./samples { Sketch, usual_rules }
+import ./samples { Sketch, stocked_rules, usual_rules }
 
 // Returns the rewritten code, or the explanation.
-fn outcome(code: Str) -> Text {
-  rules = crew.parse(usual_rules)
+fn outcome(code: Str, rules_text: Str = usual_rules) -> Text {
+  rules = crew.parse(rules_text)
   work_out(code, rules).rewritten_code catch refusal { refusal.explanation }
 }
 
@@ -50,6 +50,13 @@ test "the old writer can't change a name or a measurement, however slightly" {
 
   OldTools.write_code.answer_next(changed)
   expect outcome(one_door) == "the old writer changes this wall to `{changed}`"
+}
+
+test "the old writer's refusal comes before one about stock" {
+  rules = stocked_rules.replace("2x6 8' 12'", "2x6 2'")
+  expect outcome(one_door, rules) == `no 2x6 in stock is long enough for a header of 33"`
+  OldTools.write_code.answer_next("A: 96x96")
+  expect outcome(one_door, rules) == "the old writer changes this wall to `A: 96x96`"
 }
 
 type BrokenTools { can_read: Bool }
