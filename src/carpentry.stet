@@ -54,10 +54,33 @@ pub spec fn ceiling_of(elevation: Elevation, rules: Rules) -> Int {
 }
 
 pub spec fn has_plates(pieces: [Piece], elevation: Elevation, rules: Rules) -> Bool {
-  has_level(pieces, :bottom_plate, 0, elevation.length, 0) and every layer in 0..rules.top_plates {
+  has_plate(pieces, :bottom_plate, elevation.length, 0) and every layer in 0..rules.top_plates {
     bottom = ceiling_of(elevation, rules) + layer * rules.thickness
-    has_level(pieces, :top_plate, 0, elevation.length, bottom)
+    has_plate(pieces, :top_plate, elevation.length, bottom)
   }
+}
+
+// Each sixteenth of the wall's length has a piece of the plate that lies at this height.
+pub spec fn has_plate(pieces: [Piece], role: Role, length: Int, bottom: Int) -> Bool {
+  every at in 0..length { has_plate_at(pieces, role, at, bottom) }
+}
+
+pub spec fn has_plate_at(pieces: [Piece], role: Role, at: Int, bottom: Int) -> Bool {
+  any piece in pieces {
+    piece.role == role and piece.area.bottom == bottom and piece.area.left <= at < piece.area.right
+  }
+}
+
+// Without any stock in the rules, boards come in every length.
+pub spec fn has_long_enough(rules: Rules, lumber: Str, length: Int) -> Bool {
+  if rules.stock is some(stock) {
+    stock.boards.get(lumber) is some(boards) and any board in boards { length <= board }
+  }
+}
+
+// A plate is in one piece if there's a board as long as the wall.
+pub spec fn is_whole_if_it_can_be(area: Area, length: Int, rules: Rules) -> Bool {
+  if has_long_enough(rules, rules.lumber, length) { area.left == 0 and area.right == length }
 }
 
 // A full-height stud stands at this position. It may also be an opening's king.
@@ -122,7 +145,7 @@ pub spec fn has_level(pieces: [Piece], role: Role, left: Int, right: Int, bottom
 pub spec fn is_in_place(piece: Piece, elevation: Elevation, rules: Rules) -> Bool {
   area = piece.area
   ceiling = ceiling_of(elevation, rules)
-  is_full_length = area.left == 0 and area.right == elevation.length
+  is_full_length = is_whole_if_it_can_be(area, elevation.length, rules)
   is_full_height = area.bottom == rules.thickness and area.top == ceiling
   match piece.role {
     :bottom_plate => is_full_length and area.bottom == 0

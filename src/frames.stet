@@ -5,13 +5,14 @@
 // an opening has jacks that carry a header, a sill, and short studs called cripples.
 import ./areas { Area, is_within, overlap }
 import ./carpentry {
-  bay_left, bay_right, ceiling_of, has_king, has_level, has_post, has_right_lumber, has_upright,
+  bay_left, bay_right, ceiling_of, has_king, has_plate, has_post, has_right_lumber, has_upright,
   is_framed, is_header, is_in_bay, is_in_place, is_plain_board,
 }
 import ./codes { Wall }
 import ./crew { Count, HeaderRule, Rules }
 import ./elevations { Elevation, RoughOpening }
 import ./lengths { in_feet, in_inches }
+import ./splices
 import ./stocks { Stock }
 import ./studs
 
@@ -139,8 +140,12 @@ pub type Problem =
   | no_room_before(index: Int, shortfall: Int)
   | no_room_after(index: Int, shortfall: Int)
   | longer_than_stock(Piece)
+  | no_bottom_splice
+  | no_top_splice(layer: Int)
 
-pub fn Problem.is_about_stock(self) -> Bool { self is :longer_than_stock(_) }
+pub fn Problem.is_about_stock(self) -> Bool {
+  self is :longer_than_stock(_) | :no_bottom_splice | :no_top_splice(_)
+}
 
 pub fn frame(elevation: Elevation, rules: Rules) -> Frame {
   claim if succeeds { result.elevation == elevation and result.rules == rules }
@@ -164,14 +169,16 @@ pub fn frame(elevation: Elevation, rules: Rules) -> Frame {
 
   if inside.top <= inside.bottom { fail Problem.wall_too_low }
 
-  // The bottom plate runs across doorways, to hold the wall together until it stands.
-  bottom_plate = board(:bottom_plate, Area { ..inside, bottom: 0, top: inside.bottom }, rules)
   middle = fill(inside, elevation, rules)
   if rules.stock is some(stock) { check_lengths(middle, stock) }
-  top = top_plates(Area { ..inside, bottom: inside.top, top: elevation.height }, rules)
+
+  // The bottom plate runs across doorways, to hold the wall together until it stands.
+  joints = splices.in_bottom_plate(elevation, middle, rules) else fail Problem.no_bottom_splice
+  bottom = plate(:bottom_plate, Area { ..inside, bottom: 0, top: inside.bottom }, joints, rules)
+  top = top_plates(Area { ..inside, bottom: inside.top, top: elevation.height }, middle, rules)
   prove every space: Area {
     if is_on_wall(space, elevation) and is_too_wide(space, rules) {
-      meets_lumber(space, [bottom_plate] + middle + top) or meets_opening(space, elevation.openings)
+      meets_lumber(space, bottom + middle + top) or meets_opening(space, elevation.openings)
     }
   } by {
     prove if space.top > inside.top {
@@ -181,12 +188,12 @@ pub fn frame(elevation: Elevation, rules: Rules) -> Frame {
 
   // Without this step, the proof takes a long search.
   prove every opening in elevation.openings {
-    is_framed(opening.area, [bottom_plate] + middle + top, inside.top, rules)
+    is_framed(opening.area, bottom + middle + top, inside.top, rules)
   } by {
-    carpentry.stays_framed(opening.area, [bottom_plate], middle, top, inside.top, rules)
+    carpentry.stays_framed(opening.area, bottom, middle, top, inside.top, rules)
   }
 
-  Frame { elevation, rules, pieces: [bottom_plate] + middle + top }
+  Frame { elevation, rules, pieces: bottom + middle + top }
 }
 
 // Fails with the piece that a cut list would have first, of those that are too long.
@@ -201,26 +208,47 @@ fn board(role: Role, area: Area, rules: Rules) -> Piece {
   Piece { role, area, lumber: rules.lumber }
 }
 
-fn top_plates(region: Area, rules: Rules) -> List<Piece> {
-  require region.left < region.right and region.height() == rules.top_plates * rules.thickness
-  claim stay_within(result, region) and leave_no_gap(result, region, rules)
-  claim are_plain_boards(result, rules) and lie_apart(result)
-  claim every layer in 0..rules.top_plates {
-    bottom = region.bottom + layer * rules.thickness
-    has_level(result, :top_plate, region.left, region.right, bottom)
+// Returns the pieces of one plate, which meet at these joints.
+fn plate(role: Role, strip: Area, joints: [Int], rules: Rules) -> List<Piece> {
+  var pieces = List<Piece>(), left = strip.left
+  for right in joints {
+    pieces.push(board(role, Area { ..strip, left, right }, rules))
+    left = right
   }
 
-  claim every piece in result {
-    piece.role == :top_plate and piece.area.left == region.left and piece.area.right == region.right
+  pieces.push(board(role, Area { ..strip, left }, rules))
+  pieces
+}
+
+fn top_plates(region: Area, middle: [Piece], rules: Rules) -> List<Piece> {
+  require 0 == region.left < region.right and region.height() == rules.top_plates * rules.thickness
+  claim if succeeds {
+    stay_within(result, region) and leave_no_gap(result, region, rules)
   }
 
-  var pieces = List<Piece>(), bottom = region.bottom
+  claim if succeeds { are_plain_boards(result, rules) and lie_apart(result) }
+  claim if succeeds {
+    every layer in 0..rules.top_plates {
+      has_plate(result, :top_plate, region.right, region.bottom + layer * rules.thickness)
+    }
+  }
+
+  claim if succeeds {
+    every piece in result {
+      piece.role == :top_plate and carpentry.is_whole_if_it_can_be(piece.area, region.right, rules)
+    }
+  }
+
+  var pieces = List<Piece>(), bottom = region.bottom, joints = List<Int>()
   for layer in 0..rules.top_plates {
     invariant bottom == region.bottom + layer * rules.thickness
     invariant stay_within(pieces, Area { ..region, top: bottom }) and lie_apart(pieces)
     invariant leave_no_gap(pieces, Area { ..region, top: bottom }, rules)
 
-    pieces.push(board(:top_plate, Area { ..region, bottom, top: bottom + rules.thickness }, rules))
+    joints = splices.in_top_plate(region.right, middle, joints, rules)
+      else fail Problem.no_top_splice(layer)
+    strip = Area { ..region, bottom, top: bottom + rules.thickness }
+    pieces.append(plate(:top_plate, strip, joints, rules))
     bottom += rules.thickness
   }
 
@@ -574,6 +602,8 @@ pub fn Problem.explanation(self, wall: Wall, rules: Rules) -> Text {
     :no_room_after(index, more) => crowding(wall.opening_name(index), more, "the wall's right end")
     :longer_than_stock(piece) => "no {piece.lumber} in stock is long enough "
       + "for a {piece.role.title} of {in_inches(piece.length())}"
+    :no_bottom_splice => "there's no place to splice the bottom plate"
+    :no_top_splice(layer) => "there's no place to splice top plate {layer + 1}"
   }
 }
 

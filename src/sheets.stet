@@ -34,6 +34,7 @@ pub fn wall_sheet(checked: CheckedWall) -> Text {
   var sections: List<Text> = [plain_line(checked.rewritten_code)]
   if not checked.wall.openings.is_empty() { sections.push(openings_section(checked)) }
   sections.push(marks_section(checked.frame.pieces))
+  if splices_section(checked.frame.pieces) is some(splices) { sections.push(splices) }
   sections.push(cuts_section(cut_list))
   saw_outs = saw_outs_section(checked)
   if not saw_outs.is_empty() { sections.push(saw_outs) }
@@ -65,6 +66,20 @@ fn marks_section(pieces: [Piece]) -> Text {
   }
 
   section("Tape marks: hook the left end, and stand each piece to the right of its mark", rows)
+}
+
+// A wall's plates have one length, so either all of them are spliced or none is.
+fn splices_section(pieces: [Piece]) -> Text? {
+  after_splices = pieces.filter(piece => piece.role.is_plate() and piece.area.left > 0)
+  if after_splices.is_empty() { return none }
+
+  var rows = List<List<Text>>()
+  for level, plate in after_splices.chunks_by(piece => piece.area.bottom) {
+    name = if level == 0 { "bottom plate" } else { "top plate {level}" }
+    rows.push([name, plate.map(piece => in_inches(piece.area.left)).join(", ")])
+  }
+
+  section("Plate splices", rows)
 }
 
 pub fn cuts_section(cut_list: CutList) -> Text {

@@ -1,7 +1,9 @@
 import ./crew
-import ./samples { usual_rules }
+import ./samples { stocked_rules, usual_rules }
 
-fn sheet(code: Str) -> Text { wall_sheet(walls.work_out(code, crew.parse(usual_rules))) }
+fn sheet(code: Str, rules: Str = usual_rules) -> Text {
+  wall_sheet(walls.work_out(code, crew.parse(rules)))
+}
 
 expect sheet("Bath: 64x97-1/8 | W24x40 S40 L20") == """
   Bath: 5'4"x8'1-1/8" | W2'x3'4" S3'4" L1'8"
@@ -80,4 +82,25 @@ test "no control character but a tab gets through" {
   control = Char(u8(each(0..32)))
   shown = if control == '\t' { "\t" } else { "\u{fffd}" }
   expect plain_line("{control}A\t{control}") == "{shown}A\t{shown}\n"
+}
+
+test "a spliced wall's sheet gives the splices, and then lists the pieces" {
+  expect sheet("Long: 20'x96", stocked_rules).contains("""
+    stud
+
+    Plate splices
+      bottom plate  192"
+      top plate 1   192"
+      top plate 2   144"
+
+    Cut list
+      1   2x4  192"     16'       bottom plate
+      1   2x4  48"      4'        bottom plate
+      1   2x4  192"     16'       top plate
+      1   2x4  144"     12'       top plate
+      1   2x4  96"      8'        top plate
+      1   2x4  48"      4'        top plate
+      16  2x4  91-1/2"  7'7-1/2"  stud
+    """)
+  expect sheet("Short: 16'x96", stocked_rules) == sheet("Short: 16'x96")
 }

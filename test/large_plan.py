@@ -6,6 +6,7 @@ import random
 import subprocess
 import sys
 from collections import Counter
+from dataclasses import replace
 from fractions import Fraction
 from itertools import pairwise
 from pathlib import Path
@@ -15,8 +16,8 @@ sys.dont_write_bytecode = True
 sys.path.insert(0, str(PROJECT / "legacy"))
 
 import model
-from model import Crew, Header
-from printed import expect_sheet, read_cuts, read_marks, split_sheets
+from model import Crew, Header, Stock
+from printed import expect_sheet, read_cuts, read_marks, read_splices, split_sheets
 from wallcodes import Opening, Wall, read_dimensions, write_code
 
 WALLS = 2000
@@ -24,7 +25,8 @@ WALLS = 2000
 # These are as in examples/crew.rules.
 SPACING, THICKNESS = 16, Fraction(3, 2)
 HEADERS = [Header(48, "2x6", Fraction(11, 2), 2, 1), Header(96, "2x10", Fraction(37, 4), 2, 2)]
-CREW = Crew(SPACING, "2x4", THICKNESS, 2, 720, HEADERS, 24, 192)
+LENGTHS = {"2x4": [Fraction(741, 8), 96, 144, 192], "2x6": [96, 144], "2x10": [96, 144]}
+CREW = Crew(SPACING, "2x4", THICKNESS, 2, 720, HEADERS, 24, 192, Stock(LENGTHS, Fraction(1, 8), 48))
 
 rng = random.Random(1)
 
@@ -52,11 +54,11 @@ def random_wall(number):
     return Wall(f"Wall {number}", edge + last_gap, inches(96, 120), openings)
 
 
-def check_sheet(wall, sheet):
+def check_sheet(wall, sheet, crew):
     code = write_code(wall)
     assert sheet.startswith(code + "\n"), sheet
     holes = read_dimensions(code)
-    expect_sheet(sheet, holes, model.frame(wall, holes, CREW))
+    expect_sheet(sheet, holes, model.frame(wall, holes, crew))
 
     # The rest doesn't rely on the model.
     marks = read_marks(sheet)
@@ -75,20 +77,30 @@ def check_sheet(wall, sheet):
         "header": 2 * len(wall.openings),
         "sill": sum(opening.kind == "W" for opening in wall.openings),
     })
+    for plate, places in read_splices(sheet):
+        expected[plate.rstrip(" 12")] += len(places)
     assert Counter(role for role, _, _ in read_cuts(sheet).elements()) == expected, sheet
 
 
+def check_plan(walls, rules, crew):
+    output = subprocess.check_output(
+        [os.environ["PROGRAM"], "--rules", rules],
+        input="\n".join(write_code(wall) for wall in walls),
+        text=True,
+    )
+
+    *sheets, total = split_sheets(output)
+    added_up = Counter()
+    for wall, sheet in zip(walls, sheets, strict=True):
+        check_sheet(wall, sheet, crew)
+        added_up.update(read_cuts(sheet))
+
+    assert read_cuts(total) == added_up
+
+
 walls = [random_wall(number) for number in range(WALLS)]
-output = subprocess.check_output(
-    [os.environ["PROGRAM"], "--rules", PROJECT / "examples/crew.rules"],
-    input="\n".join(write_code(wall) for wall in walls),
-    text=True,
-)
+sample = PROJECT / "examples/crew.rules"
+check_plan(walls, sample, CREW)
 
-*sheets, total = split_sheets(output)
-added_up = Counter()
-for wall, sheet in zip(walls, sheets, strict=True):
-    check_sheet(wall, sheet)
-    added_up.update(read_cuts(sheet))
-
-assert read_cuts(total) == added_up
+Path("no_stock.rules").write_text(sample.read_text().partition("\nstock ")[0])
+check_plan(walls, "no_stock.rules", replace(CREW, stock=None))

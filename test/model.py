@@ -5,8 +5,10 @@ printed sheets with. It shares no code with the program's framing. Lengths are F
 from collections import Counter
 from dataclasses import dataclass
 from fractions import Fraction
+from itertools import pairwise
 
 LEVEL_ROLES = ("bottom plate", "top plate", "header", "sill")
+ROLES_AFTER_PLATES = ("stud", "king", "jack", "header", "sill", "cripple above", "cripple below")
 
 
 @dataclass
@@ -19,6 +21,13 @@ class Header:
 
 
 @dataclass
+class Stock:
+    lengths: dict[str, list[Fraction]]
+    kerf: Fraction
+    plate_lap: Fraction
+
+
+@dataclass
 class Crew:
     spacing: Fraction
     lumber: str
@@ -28,6 +37,7 @@ class Crew:
     headers: list[Header]
     lowest_wall: Fraction | None
     tallest_wall: Fraction | None
+    stock: Stock | None = None
 
     def header_for(self, width):
         enough = [header for header in self.headers if header.widest >= width]
@@ -40,6 +50,7 @@ class Board:
     left: Fraction
     length: Fraction
     lumber: str
+    plate: str | None = None  # the plate that it's a piece of, such as "top plate 2"
 
 
 class Refused(Exception):
@@ -88,8 +99,6 @@ def frame(wall, holes, crew):
     need(crew.lowest_wall is None or wall.height >= crew.lowest_wall, "below the lowest")
     need(crew.tallest_wall is None or wall.height <= crew.tallest_wall, "above the tallest")
     need(ceiling > thickness, "too low")
-    add("bottom plate", [0], wall.length)
-    add("top plate", [0] * crew.top_plates, wall.length)
 
     ends, kings = [0], set()
     for hole in holes:
@@ -123,7 +132,66 @@ def frame(wall, holes, crew):
         for left in studs_with_ends(start, end, crew):
             add("king" if left in kings else "stud", [left], ceiling - thickness)
 
-    return boards
+    if crew.stock:
+        check_lengths(boards, crew.stock)
+    return boards + plates(wall, holes, boards, crew)
+
+
+def in_inches(length):
+    whole, fraction = divmod(length, 1)
+    return "-".join(str(part) for part in (whole, fraction) if part) + '"'
+
+
+def check_lengths(boards, stock):
+    for board in sorted(boards, key=lambda it: (ROLES_AFTER_PLATES.index(it.role), -it.length)):
+        if board.length > max(stock.lengths[board.lumber]):
+            piece = f"a {board.role} of {in_inches(board.length)}"
+            raise Refused(f"no {board.lumber} in stock is long enough for {piece}")
+
+
+def plates(wall, holes, boards, crew):
+    """Returns the pieces of every plate, given the boards that are between the plates."""
+    longest = max(crew.stock.lengths[crew.lumber]) if crew.stock else wall.length
+    left_of_center = Fraction(crew.thickness * 16 // 2, 16)
+    pieces = []
+
+    def lay(role, name, cripple, beneath, doorways):
+        uprights = [board for board in boards if board.role in ("stud", "king", cripple)]
+        ends = [0]
+        while (reach := ends[-1] + longest) < wall.length:
+            places = [
+                center
+                for center in (upright.left + left_of_center for upright in uprights)
+                if ends[-1] < center <= reach
+                and all(abs(center - at) >= crew.stock.plate_lap for at in [0, wall.length, *beneath])
+            ] or [
+                at
+                for hole in doorways
+                for at in (hole.right, reach)
+                if hole.left <= at <= hole.right and ends[-1] < at <= reach
+            ]
+            need(places, f"there's no place to splice {'the ' if name == role else ''}{name}")
+            ends.append(max(places))
+
+        for left, right in pairwise([*ends, wall.length]):
+            pieces.append(Board(role, left, right - left, crew.lumber, name))
+        return ends[1:]
+
+    doorways = [hole for hole in holes if hole.bottom == 0]
+    lay("bottom plate", "bottom plate", "cripple below", [], doorways)
+    beneath = []
+    for number in range(1, crew.top_plates + 1):
+        beneath = lay("top plate", f"top plate {number}", "cripple above", beneath, [])
+    return pieces
+
+
+def splices(boards):
+    """Returns the name and the splices of each plate that has any, from the bottom up."""
+    found = {}
+    for board in boards:
+        if board.plate and board.left > 0:
+            found.setdefault(board.plate, []).append(board.left)
+    return list(found.items())
 
 
 def marks(boards):

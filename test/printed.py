@@ -48,6 +48,16 @@ def read_marks(sheet):
     ]
 
 
+def read_splices(sheet):
+    if "Plate splices" not in sheet:
+        return []
+
+    return [
+        (name, [read_length(at) for at in places.split(", ")])
+        for name, places in rows(sheet, "Plate splices")
+    ]
+
+
 def read_cuts(sheet):
     cuts = Counter()
     for quantity, lumber, *length, role in rows(sheet, "Cut list"):
@@ -69,5 +79,6 @@ def expect_sheet(sheet, holes, boards):
     """Checks that a sheet has just these openings and boards."""
     assert read_openings(sheet) == holes, sheet
     assert read_marks(sheet) == model.marks(boards), sheet
+    assert read_splices(sheet) == model.splices(boards), sheet
     assert read_cuts(sheet) == model.cuts(boards), sheet
     assert read_saw_outs(sheet) == model.saw_outs(holes), sheet
