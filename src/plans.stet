@@ -2,6 +2,7 @@
 import ./codes
 import ./crew { Rules }
 import ./cuts { Cut, CutList, boards_like }
+import ./orders { Batch }
 import ./sheets { plain_line }
 import ./walls { CheckedWall, Refusal }
 
@@ -68,6 +69,9 @@ pub fn report(plan: Str, rules: Rules) -> Report {
   }
 
   if so_far.framed > 1 { so_far.add_total(totals) }
+  if so_far.framed > 0 and rules.stock is some(stock) {
+    so_far.add_order(orders.order(totals, stock))
+  }
 
   so_far
 }
@@ -155,8 +159,18 @@ spec fn boards_so_far(cut: Cut) -> Int {
 
 fn Report.add_total(edit self, totals: CutList) {
   @add_heading("Total for {@framed} walls")
-  if @refused_walls() is some(refused) { @text.add("This leaves out {refused}.\n\n") }
+  @note_refused_walls()
   @text.add(sheets.cuts_section(totals))
+}
+
+fn Report.add_order(edit self, batches: [Batch]) {
+  @add_heading("Lumber order")
+  @note_refused_walls()
+  @text.add(sheets.order_sections(batches))
+}
+
+fn Report.note_refused_walls(edit self) {
+  if @refused_walls() is some(refused) { @text.add("This leaves out {refused}.\n\n") }
 }
 
 fn Report.add_heading(edit self, title: Str) {

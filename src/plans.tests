@@ -1,5 +1,5 @@
 import ./crew
-import ./samples { Sketch, blanks, usual_rules }
+import ./samples { Sketch, blanks, stocked_rules, usual_rules }
 
 fn report_on(plan: Str) -> Report { report(plan, crew.parse(usual_rules)) }
 
@@ -61,4 +61,25 @@ test "a wall is left out, with the loose line's number, just if one follows it" 
   if framed > 1 {
     expect found.text.lines().last()?.words().first() == "{2 * framed}"
   }
+}
+
+test "lumber is ordered just if the rules have stock and a wall is framed" {
+  stocked = crew.parse(stocked_rules)
+  expect report("A: 1x96\nB: 3x96", stocked).text.ends_with("""
+    stud
+
+    == Lumber order ==
+    This leaves out the wall on line 1.
+
+    Boards to buy
+      1  2x4  192"     16'
+      1  2x4  92-5/8"  7'8-5/8"
+
+    Cut from each board
+      1  2x4  16'       2 at 91-1/2", 2 at 3"
+      1  2x4  7'8-5/8"  1 at 3"
+
+    """)
+  expect not report("A: 1x96", stocked).text.contains("order")
+  expect not report_on("B: 3x96").text.contains("order")
 }

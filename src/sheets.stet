@@ -5,6 +5,7 @@ import ./areas { overlap }
 import ./cuts { Cut, CutList, boards_like }
 import ./frames { Piece }
 import ./lengths { in_feet, in_inches }
+import ./orders { Batch }
 import ./walls { CheckedWall }
 
 pub fn wall_sheet(checked: CheckedWall) -> Text {
@@ -95,6 +96,32 @@ pub fn cuts_section(cut_list: CutList) -> Text {
   }
 
   section("Cut list", rows)
+}
+
+pub fn order_sections(batches: [Batch]) -> Text {
+  "{boards_section(batches)}\n{cutting_section(batches)}"
+}
+
+fn boards_section(batches: [Batch]) -> Text {
+  var rows = List<List<Text>>()
+  for alike in batches.chunks_by(batch => (batch.board.lumber[..], batch.board.length)) {
+    board = alike[0].board
+    quantity = alike.sum(batch => batch.quantity)
+    rows.push(["{quantity}", board.lumber, in_inches(board.length), in_feet(board.length)])
+  }
+
+  section("Boards to buy", rows)
+}
+
+fn cutting_section(batches: [Batch]) -> Text {
+  var rows = List<List<Text>>()
+  for batch in batches {
+    board = batch.board
+    pieces = board.pieces.chunks_by(piece => piece).map(run => "{run.size} at {in_inches(run[0])}")
+    rows.push(["{batch.quantity}", board.lumber, in_feet(board.length), pieces.join(", ")])
+  }
+
+  section("Cut from each board", rows)
 }
 
 fn saw_outs_section(checked: CheckedWall) -> Text {

@@ -17,7 +17,7 @@ sys.path.insert(0, str(PROJECT / "legacy"))
 
 import model
 from model import Crew, Header, Stock
-from printed import expect_sheet, read_cuts, read_marks, read_splices, split_sheets
+from printed import expect_sheet, read_cuts, read_marks, read_order, read_splices, split_sheets
 from wallcodes import Opening, Wall, read_dimensions, write_code
 
 WALLS = 2000
@@ -89,6 +89,7 @@ def check_plan(walls, rules, crew):
         text=True,
     )
 
+    output, _, order = output.partition("== Lumber order ==\n")
     *sheets, total = split_sheets(output)
     added_up = Counter()
     for wall, sheet in zip(walls, sheets, strict=True):
@@ -96,6 +97,10 @@ def check_plan(walls, rules, crew):
         added_up.update(read_cuts(sheet))
 
     assert read_cuts(total) == added_up
+    if crew.stock:
+        assert read_order(order) == model.order(added_up, crew.stock)
+    else:
+        assert not order
 
 
 walls = [random_wall(number) for number in range(WALLS)]

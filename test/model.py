@@ -2,6 +2,7 @@
 printed sheets with. It shares no code with the program's framing. Lengths are Fractions of inches.
 """
 
+from bisect import bisect
 from collections import Counter
 from dataclasses import dataclass
 from fractions import Fraction
@@ -200,6 +201,27 @@ def marks(boards):
 
 def cuts(boards):
     return Counter((board.role, board.lumber, board.length) for board in boards)
+
+
+def order(all_cuts, stock):
+    """Returns the quantity, lumber, length and pieces of each kind of board, in printed order."""
+
+    def fit(pieces, length):
+        return sum(pieces) + stock.kerf * (len(pieces) - 1) <= length
+
+    rows = []
+    for lumber, lengths in stock.lengths.items():
+        wanted = [length for _, its_lumber, length in all_cuts.elements() if its_lumber == lumber]
+        bought = Counter((piece, (piece,)) for piece in wanted if piece in lengths)
+        rest = sorted(piece for piece in wanted if piece not in lengths)
+        while rest:
+            pieces = [rest.pop()]
+            while fitting := bisect(rest, max(lengths) - sum(pieces) - stock.kerf * len(pieces)):
+                pieces.append(rest.pop(fitting - 1))
+            bought[min(length for length in lengths if fit(pieces, length)), tuple(pieces)] += 1
+
+        rows += [(bought[board], lumber, *board) for board in sorted(bought, reverse=True)]
+    return rows
 
 
 def saw_outs(holes):

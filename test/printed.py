@@ -82,3 +82,26 @@ def expect_sheet(sheet, holes, boards):
     assert read_splices(sheet) == model.splices(boards), sheet
     assert read_cuts(sheet) == model.cuts(boards), sheet
     assert read_saw_outs(sheet) == model.saw_outs(holes), sheet
+
+
+def read_pieces(text):
+    runs = [run.split(" at ") for run in text.split(", ")]
+    assert len({length for _, length in runs}) == len(runs), text
+    return tuple(piece for count, length in runs for piece in [read_length(length)] * int(count))
+
+
+def read_order(text):
+    """Returns the rows of what's cut from each board, which the boards to buy have to match."""
+    batches = [
+        (int(quantity), lumber, read_length(length), read_pieces(pieces))
+        for quantity, lumber, length, pieces in rows(text, "Cut from each board")
+    ]
+    boards = Counter()
+    for quantity, lumber, length, _ in batches:
+        boards[lumber, length] += quantity
+
+    assert list(boards.items()) == [
+        ((lumber, read_both(*length)), int(quantity))
+        for quantity, lumber, *length in rows(text, "Boards to buy")
+    ], text
+    return batches

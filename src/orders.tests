@@ -1,0 +1,65 @@
+import ./areas { Area }
+import ./frames { Piece }
+
+// Orders pieces of one lumber, whose roles alternate. All of the lengths are in sixteenths.
+fn batches_for(pieces: [Int], take boards: List<Extent>, kerf: Length) -> List<Batch> {
+  var cut_list = CutList.new()
+  for index, length in pieces {
+    area = Area { left: 0, right: length, bottom: 0, top: length }
+    cut_list.add([Piece { role: if index % 2 == 0 { :stud } else { :sill }, area, lumber: "2x4" }])
+  }
+
+  var stock = Stock { boards: Map(), kerf, plate_lap: 1 }
+  stock.boards["2x4"] = boards
+  order(cut_list, stock)
+}
+
+fn ordered(pieces: [Int], take boards: List<Extent>, kerf: Length) -> Text {
+  batches_for(pieces, boards, kerf)
+    .map(batch => "{batch.quantity} of {batch.board.length}: {batch.board.pieces}")
+    .join("; ")
+}
+
+test "a piece of a stock length gets its own board" {
+  expect ordered([40, 40, 10], [100, 40], 0) == "2 of 40: [40]; 1 of 40: [10]"
+}
+
+test "there's a kerf between pieces, but none after the last" {
+  expect ordered([49, 49], [100], 2) == "1 of 100: [49, 49]"
+  expect ordered([49, 49], [100], 3) == "2 of 100: [49]"
+}
+
+test "a board is bought at the shortest length that its pieces fit" {
+  expect ordered([29, 29], [60, 100, 80], 2) == "1 of 60: [29, 29]"
+  expect ordered([29, 29], [60, 100, 80], 3) == "1 of 80: [29, 29]"
+}
+
+test "boards of one length go by their pieces, and any piece comes before none" {
+  expect ordered([60, 60, 60, 20, 30, 90], [100], 0)
+    == "1 of 100: [90]; 1 of 100: [60, 30]; 1 of 100: [60, 20]; 1 of 100: [60]"
+}
+
+type Short = Int where 1 <= it <= 30
+type Kerf = Int where 0 <= it <= 40
+
+test "an order yields just its pieces, and lists each way of cutting once" (
+  drawn: List<Short>,
+  other_boards: List<Short>,
+  kerf: Kerf,
+) {
+  pieces = drawn.map(length => Int(length))
+  var boards: List<Extent> = [30]
+  for length in other_boards { _ = boards.push_unique(length) }
+
+  batches = batches_for(pieces, boards, kerf)
+  var yielded = List<Int>()
+  for batch in batches {
+    board = batch.board
+    expect boards.has(board.length)
+      and board.pieces.sum(piece => piece + kerf) <= board.length + kerf
+    expect batches.count(other => other.board == board) == 1
+    for _ in 0..batch.quantity { yielded.extend(board.pieces) }
+  }
+
+  expect yielded.sorted() == pieces.sorted()
+}
