@@ -17,8 +17,8 @@ sys.dont_write_bytecode = True
 sys.path.insert(0, str(Path(__file__).resolve().parent.parent / "legacy"))
 
 import model
-from model import Crew, Header, Refused
-from printed import expect_sheet, read_cuts, split_sheets
+from model import Crew, Header, Refused, Stock
+from printed import expect_sheet, read_cuts, read_order, split_sheets
 from wallcodes import Dimensions, Opening, Wall, write_code, write_length
 
 CREWS, WALLS = 60, 60
@@ -53,6 +53,27 @@ def random_crew():
     return Crew(spacing, lumber, thickness, top_plates, longest_wall, headers, lowest, tallest)
 
 
+def stocked_crew():
+    """Its boards and its lap lean toward multiples of the spacing, which end on a stud's center."""
+    crew = random_crew()
+    lumbers = sorted({crew.lumber, "4x4", *(header.lumber for header in crew.headers)})
+    rng.shuffle(lumbers)
+
+    def length(low, high):
+        usual = inches(low, high)
+        centered = max(1, usual // crew.spacing) * crew.spacing
+        return near([centered], rng.choice([usual, centered]))
+
+    def boards():
+        lengths = [length(70, 200), *(length(4, 120) for _ in range(rng.randint(0, 3)))]
+        rng.shuffle(lengths)
+        return list(dict.fromkeys(lengths))
+
+    kerf = rng.choice([0, Fraction(1, 8), inches(0, 3)])
+    crew.stock = Stock({lumber: boards() for lumber in lumbers}, kerf, length(SIXTEENTH, 50))
+    return crew
+
+
 def write_rules(crew):
     lines = [
         f"spacing {write_length(crew.spacing)}",
@@ -69,6 +90,12 @@ def write_rules(crew):
             lines.append(f"{name} {write_length(limit)}")
 
     rng.shuffle(lines)
+    if crew.stock:
+        lines.insert(0, f"kerf {write_length(crew.stock.kerf)}")
+        for lumber, lengths in crew.stock.lengths.items():
+            lines.append(f"stock {lumber} {' '.join(map(write_length, lengths))}")
+        lines.append(f"plate-lap {write_length(crew.stock.plate_lap)}")
+
     return "\n".join(lines)
 
 
@@ -142,7 +169,8 @@ def check_crew(crew, outcomes):
         encoding="utf-8",
     )
 
-    *sheets, total = split_sheets(ran.stdout)
+    output, _, order = ran.stdout.partition("== Lumber order ==\n")
+    *sheets, total = split_sheets(output)
     all_boards, refused_lines = [], []
     for line, ((code, holes, expected), sheet) in enumerate(zip(cases, sheets, strict=True), 1):
         heading, *rest = sheet.strip().splitlines()
@@ -150,28 +178,48 @@ def check_crew(crew, outcomes):
         if isinstance(expected, str):
             assert len(rest) == 2 and rest[1].startswith("NO CUT LIST: "), (expected, sheet)
             assert ("disagree by 1/16" in sheet) == (expected == "contradiction"), sheet
+            if "in stock" in expected or "splice" in expected:
+                assert rest[1] == f"NO CUT LIST: {expected}", (expected, sheet)
+            else:
+                assert "in stock" not in sheet and "splice" not in sheet, (expected, sheet)
             refused_lines.append(str(line))
             outcomes[expected] += 1
         else:
             assert "NO CUT LIST" not in sheet, sheet
             expect_sheet(sheet, holes, expected)
             all_boards += expected
-            outcomes["framed"] += 1
+            outcomes["spliced" if model.splices(expected) else "framed"] += 1
 
     assert read_cuts(total) == model.cuts(all_boards), total
     assert ran.returncode == 1, ran.stderr
     numbers = ", ".join(refused_lines)
     assert ran.stderr == f"wallcode: no cut list for the walls on lines {numbers}\n"
+    if crew.stock:
+        assert order.startswith(f"This leaves out the walls on lines {numbers}.\n"), order
+        assert read_order(order) == model.order(model.cuts(all_boards), crew.stock), order
+    else:
+        assert not order, order
 
 
-outcomes = Counter()
-for _ in range(CREWS):
-    crew = random_crew()
-    try:
-        check_crew(crew, outcomes)
-    except AssertionError as failure:
-        failure.add_note(write_rules(crew))
-        raise
+def check_crews(make_crew):
+    outcomes = Counter()
+    for _ in range(CREWS):
+        crew = make_crew()
+        try:
+            check_crew(crew, outcomes)
+        except AssertionError as failure:
+            failure.add_note(write_rules(crew))
+            raise
+
+    return outcomes
+
 
 # The walls have reached every outcome: a frame, a contradiction and the model's nine refusals.
+outcomes = check_crews(random_crew)
 assert len(outcomes) == 11 and outcomes["framed"] > CREWS * WALLS // 3, outcomes
+
+# With stock, many walls are spliced, and some are refused for each plate and for long pieces.
+outcomes = check_crews(stocked_crew)
+assert outcomes["spliced"] > CREWS * WALLS // 10, outcomes
+for cause in ["bottom plate", "top plate 1", "top plate 2", "a stud", "a header"]:
+    assert any(cause in outcome for outcome in outcomes), (cause, outcomes)
