@@ -83,6 +83,63 @@ pub spec fn is_whole_if_it_can_be(area: Area, length: Int, rules: Rules) -> Bool
   if has_long_enough(rules, rules.lumber, length) { area.left == 0 and area.right == length }
 }
 
+// Each piece of a plate begins at the wall's left end or at a splice that has something to hold it.
+pub spec fn starts_soundly(
+  piece: Piece,
+  pieces: [Piece],
+  elevation: Elevation,
+  rules: Rules,
+) -> Bool {
+  at = piece.area.left
+  at == 0 or match piece.role {
+    :bottom_plate => may_splice(at, :cripple_below, pieces, elevation.length, rules)
+      or is_in_doorway(at, elevation)
+    :top_plate => may_splice(at, :cripple_above, pieces, elevation.length, rules)
+    else => true
+  }
+}
+
+// The place is a lap from both ends, at the center of a stud, a king or this kind of cripple.
+pub spec fn may_splice(at: Int, cripple: Role, pieces: [Piece], length: Int, rules: Rules) -> Bool {
+  rules.stock is some(stock)
+    and stock.plate_lap <= at <= length - stock.plate_lap
+    and any piece in pieces {
+      (piece.role is :stud | :king or piece.role == cripple) and is_center(at, piece.area)
+    }
+}
+
+// As much lies to the right as to the left, or else one sixteenth more.
+pub spec fn is_center(at: Int, area: Area) -> Bool {
+  0 <= (area.right - at) - (at - area.left) <= 1
+}
+
+pub spec fn is_in_doorway(at: Int, elevation: Elevation) -> Bool {
+  any opening in elevation.openings {
+    opening.area.bottom == 0 and opening.area.left <= at <= opening.area.right
+  }
+}
+
+// Where one top plate lies on another, their splices are at least a lap apart.
+pub spec fn are_lapped(pieces: [Piece], rules: Rules) -> Bool {
+  every lower in pieces {
+    every upper in pieces {
+      if follows_top_splice(lower)
+          and follows_top_splice(upper)
+          and lower.area.top == upper.area.bottom {
+        are_a_lap_apart(lower.area.left, upper.area.left, rules)
+      }
+    }
+  }
+}
+
+spec fn follows_top_splice(piece: Piece) -> Bool {
+  piece.role == :top_plate and piece.area.left > 0
+}
+
+pub spec fn are_a_lap_apart(a: Int, b: Int, rules: Rules) -> Bool {
+  rules.stock is some(stock) and (a - b >= stock.plate_lap or b - a >= stock.plate_lap)
+}
+
 // A full-height stud stands at this position. It may also be an opening's king.
 pub spec fn has_post(pieces: [Piece], left: Int, ceiling: Int, rules: Rules) -> Bool {
   has_upright(pieces, :stud, left, rules.thickness, ceiling)

@@ -66,6 +66,12 @@ pub fn parse(text: Str) -> Rules {
     }.is_read_from(text.lines())
   }
 
+  // If there's any stock, there's some of each lumber that the rules name.
+  claim if succeeds and result.stock is some(stock) {
+    stock.boards.has(result.lumber)
+      and every header in result.headers { stock.boards.has(header.lumber) }
+  }
+
   var draft = Draft {}
   lines = text.lines()
   for index, line in lines {
@@ -236,8 +242,14 @@ fn Draft.add_stock(edit self, lumber: Str, take boards: BoardLengths) {
 }
 
 fn parse_board_lengths(words: [Str]) -> BoardLengths {
+  claim if succeeds {
+    result.size == words.size and every i, length in result { rule_lines.spells(words[i], length) }
+  }
+
   var boards = List<Extent>()
-  for word in words {
+  for index, word in words {
+    invariant boards.size == index and every i, done in boards { rule_lines.spells(words[i], done) }
+
     length = lengths.parse_extent(word)
     if boards.has(length) { fail BadRules { explanation: "`{word}` repeats a length" } }
     boards.push(length)

@@ -13,7 +13,6 @@ import ./crew { Count, HeaderRule, Rules }
 import ./elevations { Elevation, RoughOpening }
 import ./lengths { in_feet, in_inches }
 import ./splices
-import ./stocks { Stock }
 import ./studs
 
 // A cut list has these in this order.
@@ -81,6 +80,12 @@ pub type Frame {
     )
   // Every piece is where its role belongs, and is neither too long nor too short for that place.
   claim every piece in @pieces { is_in_place(piece, @elevation, @rules) }
+  // Every piece can be cut from a board in stock.
+  claim fit_stock(@pieces, @rules)
+  // Every splice is centered on an upright, or is sawn out with a doorway.
+  claim every piece in @pieces { carpentry.starts_soundly(piece, @pieces, @elevation, @rules) }
+  // Splices in neighboring top plates are at least a lap apart.
+  claim carpentry.are_lapped(@pieces, @rules)
 
 spec fn is_on_wall(area: Area, elevation: Elevation) -> Bool {
   0 <= area.left < area.right <= elevation.length
@@ -112,6 +117,14 @@ spec fn lie_apart(pieces: [Piece]) -> Bool {
 
 spec fn are_plain_boards(pieces: [Piece], rules: Rules) -> Bool {
   every piece in pieces { is_plain_board(piece, rules) }
+}
+
+spec fn fit_stock(pieces: [Piece], rules: Rules) -> Bool {
+  every piece in pieces {
+    area = piece.area
+    length = if piece.role.is_upright { area.top - area.bottom } else { area.right - area.left }
+    carpentry.has_long_enough(rules, piece.lumber, length)
+  }
 }
 
 spec fn stand_across(pieces: [Piece], role: Role, row: Area) -> Bool {
@@ -170,7 +183,7 @@ pub fn frame(elevation: Elevation, rules: Rules) -> Frame {
   if inside.top <= inside.bottom { fail Problem.wall_too_low }
 
   middle = fill(inside, elevation, rules)
-  if rules.stock is some(stock) { check_lengths(middle, stock) }
+  check_lengths(middle, rules)
 
   // The bottom plate runs across doorways, to hold the wall together until it stands.
   joints = splices.in_bottom_plate(elevation, middle, rules) else fail Problem.no_bottom_splice
@@ -197,8 +210,11 @@ pub fn frame(elevation: Elevation, rules: Rules) -> Frame {
 }
 
 // Fails with the piece that a cut list would have first, of those that are too long.
-fn check_lengths(pieces: [Piece], stock: Stock) {
-  too_long = pieces.filter(piece => piece.length() > stock.longest_board(piece.lumber))
+fn check_lengths(pieces: [Piece], rules: Rules) {
+  claim if succeeds { fit_stock(pieces, rules) }
+
+  stock = rules.stock else return
+  too_long = pieces.filter(piece => not stock.can_supply(piece.lumber, piece.length()))
   if too_long.min_by(piece => (Int(piece.role), -piece.length())) is some(first) {
     fail Problem.longer_than_stock(first)
   }
@@ -210,8 +226,34 @@ fn board(role: Role, area: Area, rules: Rules) -> Piece {
 
 // Returns the pieces of one plate, which meet at these joints.
 fn plate(role: Role, strip: Area, joints: [Int], rules: Rules) -> List<Piece> {
+  require 0 == strip.left < strip.right and strip.height() == rules.thickness and role.is_plate()
+  proved require splices.suit_stock(joints, strip.right, rules)
+  claim stay_within(result, strip) and stand_across(result, role, strip)
+  claim are_plain_boards(result, rules) and lie_apart(result) and fit_stock(result, rules)
+  claim has_plate(result, role, strip.right, strip.bottom)
+  claim every space: Area {
+    if space.left < space.right and overlap(space, strip) { meets_lumber(space, result) }
+  }
+
+  claim every piece in result {
+    carpentry.is_whole_if_it_can_be(piece.area, strip.right, rules)
+      and (piece.area.left == 0 or joints.has(piece.area.left))
+  }
+
   var pieces = List<Piece>(), left = strip.left
-  for right in joints {
+  for index, right in joints {
+    invariant left == splices.start_of(index, joints)
+    invariant stay_within(pieces, Area { ..strip, right: left })
+      and stand_across(pieces, role, strip)
+    invariant are_plain_boards(pieces, rules) and lie_apart(pieces) and fit_stock(pieces, rules)
+    invariant has_plate(pieces, role, left, strip.bottom)
+    invariant every piece in pieces { piece.area.left == 0 or joints.has(piece.area.left) }
+    invariant every space: Area {
+      if space.left < space.right and overlap(space, strip) and index > 0 and space.left < left {
+        meets_lumber(space, pieces)
+      }
+    }
+
     pieces.push(board(role, Area { ..strip, left, right }, rules))
     left = right
   }
@@ -239,11 +281,28 @@ fn top_plates(region: Area, middle: [Piece], rules: Rules) -> List<Piece> {
     }
   }
 
+  claim if succeeds {
+    fit_stock(result, rules) and carpentry.are_lapped(result, rules)
+  }
+
+  claim if succeeds {
+    every piece in result {
+      piece.area.left == 0
+        or carpentry.may_splice(piece.area.left, :cripple_above, middle, region.right, rules)
+    }
+  }
+
   var pieces = List<Piece>(), bottom = region.bottom, joints = List<Int>()
   for layer in 0..rules.top_plates {
     invariant bottom == region.bottom + layer * rules.thickness
     invariant stay_within(pieces, Area { ..region, top: bottom }) and lie_apart(pieces)
     invariant leave_no_gap(pieces, Area { ..region, top: bottom }, rules)
+    invariant splices.divide(joints, region.right) and carpentry.are_lapped(pieces, rules)
+
+    // The joints are those of the plate that was laid last.
+    invariant every piece in pieces {
+      if piece.area.top == bottom and piece.area.left > 0 { joints.has(piece.area.left) }
+    }
 
     joints = splices.in_top_plate(region.right, middle, joints, rules)
       else fail Problem.no_top_splice(layer)

@@ -10,5 +10,13 @@ pub data Stock {
 }
 
 pub fn Stock.longest_board(self, lumber: Str) -> Extent {
+  claim @boards.get(lumber) is some(boards)
+    and boards.has(result)
+    and every board in boards { board <= result }
+
   @boards.get(lumber)?.max() else panic("the rules have stock for each lumber that they name")
+}
+
+pub fn Stock.can_supply(self, lumber: Str, length: Int) -> Bool {
+  @boards.get(lumber) is some(boards) and boards.any(board => board >= length)
 }
