@@ -41,6 +41,15 @@ pub fn report(plan: Str, rules: Rules) -> Report {
     every cut: Cut { listed.quantity(cut) == boards_so_far(cut) }
   }
 
+  // Those same boards are ordered once from the crew's stock, if it has any and a wall was framed.
+  claim before orders.order(listed, used) {
+    rules.stock == used and every cut: Cut { listed.quantity(cut) == boards_so_far(cut) }
+  }
+
+  claim before Report.add_order(_, batches) { last orders.order returned made and made == batches }
+  claim Report.add_order.calls.size
+    == if result.framed > 0 and rules.stock is not none { 1 } else { 0 }
+
   var so_far = Report {}, totals = CutList.new()
   lines = plan.lines()
   for index, line in lines {
