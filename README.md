@@ -11,10 +11,12 @@ tmp/main.foreign beside the program.
 
 Each wall gets its rewritten code, its rough openings, its tape marks and its cut list. Then, for
 each door and each window with `S0`, a line says where to saw out the bottom plate once the wall
-stands. The cut list still has the whole plate. A total comes last.
+stands. The cut list still includes that part of the plate. A total follows the walls, and if the
+rules give the crew's stock, a lumber order comes last.
 
 A wall that can't be read, resolved or framed gets an explanation instead, and is left out of the
-total. The plan's file is never changed. Without one, the program reads standard input:
+total and the order. The plan's file is never changed. Without one, the program reads standard
+input:
 
     $ echo 'Porch: 96x96 | D30x80 L10 R55' | tmp/main --rules examples/crew.rules
     == Line 1 ==
@@ -67,17 +69,45 @@ There are no defaults. examples/crew.rules is a sample, and isn't structural adv
 | `longest-wall 60'` | the length above which a wall is taken for a mistake |
 | `lowest-wall 2'`, `tallest-wall 16'` | the limits on a wall's height, plates included. A wall exactly at one is framed. Leave either out to have no such limit. The lowest can't be above the tallest. |
 | `header up-to 4' lumber 2x6 depth 5-1/2 plies 2 jacks 1` | the header for openings up to that width, and the jacks under each of its ends. Write a line for each size. |
+| `stock 2x4 92-5/8 8' 12' 16'` | the lengths of board that can be bought, in any order. Write one line for each lumber. |
+| `kerf 1/8` | the width of a saw cut, which may be zero |
+| `plate-lap 4'` | the least distance from a splice to the wall's ends, and to the splices in a top plate directly beneath |
+
+The last three go together. With any of them, the rules need `kerf`, `plate-lap`, and stock for each
+lumber that they name. With none, plates are never spliced and there's no order.
+
+## Splices
+A plate that's longer than its lumber's longest board is laid in pieces from the left, and the sheet
+lists where they meet under `Plate splices`. Top plate 1 is the lowest. Each piece ends at the
+farthest place that such a board reaches and `plate-lap` allows, on the center of a stud, a king, or
+a cripple that touches that plate. If a bottom piece reaches no such place, it ends at the farthest
+point that it reaches in a doorway, edges included, whatever `plate-lap` says.
+
+A wall is refused if any other piece is longer than its stock, or if a plate has no place to splice.
+
+## The lumber order
+One order covers all the framed walls. A piece that's exactly a stock length gets its own board. The
+rest fill the longest boards one at a time, longest piece first, with a kerf between neighbors. Each
+of those boards is then bought at the shortest length that its pieces fit.
+
+`Boards to buy` counts them, and `Cut from each board` says how to saw them. This row is for two
+16-foot boards, each of which gives six pieces:
+
+    2  2x4  16'  2 at 81", 4 at 6-1/8"
 
 ## Limits that a crew may meet
-- Each plate is listed at the wall's whole length, even if no board in stock is that long.
+- The order may not be the cheapest, and it has no spare boards.
+- Only one layout of splices is tried, so a refused wall might be spliced another way.
+- Without `stock` lines, each plate is listed at the wall's whole length.
 - There's no shortest cripple, so one may be 1/16" long. A narrow header may have none.
 - A window above a door is refused.
 - So is an opening whose king would need a shim, as `D30x80 L4` does under the sample rules.
 
 ## What's proved
 **The crew's rules** are just what the lines of their file say. None is changed, left out or made
-up, and every wall is framed by them. Loading the file is only tested, and so is the number that a
-length such as `1-1/2` stands for.
+up, and every wall is framed by them. If they have any stock, they have some of each lumber that they
+name. Loading the file is only tested, and so are keeping the `stock` lines in order and the number
+that a length such as `1-1/2` stands for.
 
 **Each line of a plan** is tried as a wall, unless it's blank, a comment, or a wall that's followed
 by a loose line. Such a wall is refused, so it gets no sheet and adds nothing to the total. A
@@ -94,6 +124,12 @@ only tested, and so are the warning and the loose line's number in the explanati
 - At every height, no gap outside an opening is wider than the spacing less one stud's thickness.
 - No piece sticks out of the wall, and no two overlap.
 - It has a bottom plate, the crew's number of top plates, and a full-height stud at each end.
+- A plate's pieces make up the wall's whole length. It's in one piece unless the wall is longer than
+  any board of its lumber in stock.
+- If the rules give stock, it has a board that's long enough for each piece.
+- Each splice is centered on a stud, a king or a cripple on that plate's side, at least `plate-lap`
+  from both ends of the wall, or else it's in the bottom plate, within a doorway or at its edge.
+- Splices in neighboring top plates are at least `plate-lap` apart.
 - Each opening has the header and the jacks of the narrowest `header` line that's wide enough, and
   a king on each side. If it's above the floor, it has a sill, which lies on the bottom plate or has
   a cripple under each end.
@@ -110,6 +146,11 @@ proved of a row by itself. That a whole wall has just those studs and cripples i
 each such cut, with its whole quantity. The total counts exactly the boards of the framed walls.
 These proofs stop at the rows and the counts, so turning them into text is only tested.
 
+**The lumber order** has only boards that are in stock, each with room for its pieces and the kerfs
+between them. Together they yield exactly the framed walls' pieces, by lumber and length. There's
+one order if the rules give stock and a wall is framed, and otherwise none. Turning it into text is
+only tested, as is adding up `Boards to buy`.
+
 **Sawing out the bottom plate** has a line written for exactly the openings that reach the floor,
 and so for every opening that any lumber crosses. The lines' words, lengths and order are only
 tested, and so is putting them on the sheet.
@@ -125,12 +166,16 @@ that fails either check is refused, and it's proved that no framed wall skips th
   100-foot tape is tried.
 - Reading codes, and the line breaks of a plan or of the rules.
 - That good rules and good walls aren't refused, and that a `lowest-wall` above `tallest-wall` is.
-- All that's printed: the openings, the tape marks, the cut lists, the lines about sawing, the
-  explanations, and the exit codes.
+- That a repeated rule, `stock` line or stock length is refused.
+- That each splice is at the farthest allowed place, and is in a doorway only as a last resort.
+- Which pieces share a board, and that it's bought at the shortest length that they fit.
+- All that's printed: the openings, the tape marks, the splices, the cut lists, the lines about
+  sawing, the order, the explanations, and the exit codes.
 - All of the Python.
 
-test/model.py is a second, plain framer. test/many_crews.py writes the rules of 60 random crews, and
-checks that the built program refuses the same walls as the model, and prints the same marks,
-boards, places to saw and total for the rest. test/large_plan.py does that for a plan of 2,000 good
-walls under the sample rules. The model follows this page and NOTES.md, so it would share a mistake
-in them.
+test/model.py is a second, plain framer. test/many_crews.py writes the rules of 120 random crews,
+half of them with stock, and checks that the built program refuses the same walls as the model, and
+prints the same marks, splices, boards, places to saw, total and order for the rest.
+test/large_plan.py does that for a plan of 2,000 good walls under the sample rules, with their stock
+and without. The model follows this page and NOTES.md, so it would share a mistake in them.
+test/large_order.py checks that an order for 20,000 walls takes only seconds.
