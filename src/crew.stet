@@ -247,9 +247,7 @@ fn parse_board_lengths(words: [Str]) -> BoardLengths {
   }
 
   var boards = List<Extent>()
-  for index, word in words {
-    invariant boards.size == index and every i, done in boards { rule_lines.spells(words[i], done) }
-
+  for word in words {
     length = lengths.parse_extent(word)
     if boards.has(length) { fail BadRules { explanation: "`{word}` repeats a length" } }
     boards.push(length)

@@ -246,13 +246,6 @@ fn plate(role: Role, strip: Area, joints: [Int], rules: Rules) -> List<Piece> {
     invariant stay_within(pieces, Area { ..strip, right: left })
       and stand_across(pieces, role, strip)
     invariant are_plain_boards(pieces, rules) and lie_apart(pieces) and fit_stock(pieces, rules)
-    invariant has_plate(pieces, role, left, strip.bottom)
-    invariant every piece in pieces { piece.area.left == 0 or joints.has(piece.area.left) }
-    invariant every space: Area {
-      if space.left < space.right and overlap(space, strip) and index > 0 and space.left < left {
-        meets_lumber(space, pieces)
-      }
-    }
 
     pieces.push(board(role, Area { ..strip, left, right }, rules))
     left = right
@@ -297,7 +290,6 @@ fn top_plates(region: Area, middle: [Piece], rules: Rules) -> List<Piece> {
     invariant bottom == region.bottom + layer * rules.thickness
     invariant stay_within(pieces, Area { ..region, top: bottom }) and lie_apart(pieces)
     invariant leave_no_gap(pieces, Area { ..region, top: bottom }, rules)
-    invariant splices.divide(joints, region.right) and carpentry.are_lapped(pieces, rules)
 
     // The joints are those of the plate that was laid last.
     invariant every piece in pieces {

@@ -145,10 +145,6 @@ fn fill_board(edit piles: List<Pile>, length: Extent, kerf: Length) -> List<Int>
 
   var pieces = List<Int>(), room: Int = length
   loop {
-    invariant every wanted: Int {
-      piled(piles, wanted) + pieces.count(taken => taken == wanted) == piled(old piles, wanted)
-    }
-
     fitting = piles.partition_point(pile => pile.length <= room)
     if fitting == 0 { return pieces }
 

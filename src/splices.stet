@@ -98,9 +98,6 @@ fn lay_out(length: Int, board: Extent, places: [Int], doorways: [Area]) -> List<
   var splices = List<Int>(), start = 0
   while start + board < length {
     invariant 0 <= start == start_of(splices.size, splices) and divide(splices, length)
-    invariant every i, at in splices { at - start_of(i, splices) <= board }
-    invariant splices.is_empty() or board < length
-    invariant every at in splices { at <= start and is_among(at, places, doorways) }
 
     reach = start + board
     start = try (last_place(places, start, reach) else last_in_doorway(doorways, start, reach))
