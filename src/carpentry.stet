@@ -202,11 +202,11 @@ pub spec fn has_level(pieces: [Piece], role: Role, left: Int, right: Int, bottom
 pub spec fn is_in_place(piece: Piece, elevation: Elevation, rules: Rules) -> Bool {
   area = piece.area
   ceiling = ceiling_of(elevation, rules)
-  is_full_length = is_whole_if_it_can_be(area, elevation.length, rules)
+  is_plate_length = is_whole_if_it_can_be(area, elevation.length, rules)
   is_full_height = area.bottom == rules.thickness and area.top == ceiling
   match piece.role {
-    :bottom_plate => is_full_length and area.bottom == 0
-    :top_plate => is_full_length and area.bottom >= ceiling
+    :bottom_plate => is_plate_length and area.bottom == 0
+    :top_plate => is_plate_length and area.bottom >= ceiling
     :stud => is_full_height
     :king => is_full_height and any opening in elevation.openings {
       header_rule(opening.area, rules) is some(header)

@@ -84,7 +84,8 @@ fn is_clear_of(splices: [Int], place: Int, lap: Int) -> Bool {
   next == splices.size or splices[next] >= place + lap
 }
 
-// Lays boards from the left, and ends each as far along as it may.
+// Lays boards from the left, and ends each as far along as it may. Both lists go from left to
+// right.
 fn lay_out(length: Int, board: Extent, places: [Int], doorways: [Area]) -> List<Int>? {
   proved require every doorway in doorways { doorway.left <= doorway.right }
   claim if result is some(found) {
