@@ -1,7 +1,10 @@
 # Notes
 
 ## Open questions
-None.
+- Should an opening that's an odd number of sixteenths wide be able to have a `C`? The ticket lets
+  any opening have one, but `D30-1/16x80 C4'` has its left edge at 32-31/32", which rule 3 forbids.
+  The rule is kept, so the wall is refused. To allow it, the owner would have to say which way to
+  round, and relax rules 3 and 4.
 
 ## Rules that must always hold
 1. No stud passes through a door or a window.
@@ -24,6 +27,9 @@ None.
 14. A plate's pieces make up the whole plate, and every splice is centered on an upright or sawn out
     with a doorway.
 15. Splices in neighboring top plates are at least `plate-lap` apart.
+16. A wall gets the same marks, cut list and lumber order whether an opening is placed by its `C` or
+    by the matching `L`.
+17. The measurement `C` makes no difference to how a code without one is framed.
 
 ## Other rules
 - In a plan and in the rules, a line ends at LF, CR LF, CR, a vertical tab, or Unicode's next line,
@@ -31,6 +37,10 @@ None.
 - Blanks of any kind may come before a comment's `#`. A `#` later in a line is ordinary text.
 - Doors and windows are numbered together, so "window 2" is a wall's second opening.
 - Openings that overlap, are listed out of order or run past the wall are contradictions too.
+- A disagreement names the first of `L`, `C`, `P` and `R` that places the opening, and the first
+  that differs from it. A rewritten code has its measurements in the order `S`, `L`, `C`, `P`, `R`.
+- A `C` on an opening that's an odd number of sixteenths wide is refused for that reason, whatever
+  the opening's other measurements say. It counts as a measurement that doesn't place the opening.
 - A refused wall gets one explanation, the first of these that applies: a loose line after it, a code
   that can't be read, measurements that contradict each other or don't place an opening, the old
   reader's disagreement, `longest-wall`, `lowest-wall` or `tallest-wall`, any other fault in the
