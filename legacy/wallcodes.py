@@ -13,6 +13,7 @@ from dataclasses import dataclass, field
 from fractions import Fraction
 
 BLANKS = " \t\n\r\f"
+MEASUREMENTS = "SLCPR"  # in the order that they're written
 
 LENGTH = re.compile(
     r"""
@@ -37,7 +38,7 @@ class Opening:
     kind: str  # "D" for a door, or "W" for a window
     width: Fraction
     height: Fraction
-    measurements: dict[str, Fraction]  # by letter: S, L, P or R
+    measurements: dict[str, Fraction]  # by letter: S, L, C, P or R
 
 
 @dataclass
@@ -80,7 +81,7 @@ def write_code(wall):
     parts = [f"{wall.name}: {write_length(wall.length)}x{write_length(wall.height)}"]
     for opening in wall.openings:
         words = [f"{opening.kind}{write_length(opening.width)}x{write_length(opening.height)}"]
-        for letter in "SLPR":
+        for letter in MEASUREMENTS:
             if letter in opening.measurements:
                 words.append(letter + write_length(opening.measurements[letter]))
         parts.append(" ".join(words))
@@ -124,7 +125,7 @@ def _read_opening(text):
     measurements = {}
     for word in words:
         letter = word[0]
-        if letter not in "SLPR" or letter in measurements:
+        if letter not in MEASUREMENTS or letter in measurements:
             raise CodeError(f"bad measurement: {word}")
         measurements[letter] = read_length(word[1:])
 
@@ -157,7 +158,7 @@ def _chains(openings):
 
 
 def _place(chain, wall_length):
-    """Lays a chain out from zero, and slides it to where its L and R measurements put it."""
+    """Lays a chain out from zero, and slides it to where its L, C and R measurements put it."""
     offsets, starts, end = [], set(), 0
     for opening in chain:
         offset = end + opening.measurements.get("P", 0)
@@ -165,6 +166,8 @@ def _place(chain, wall_length):
         offsets.append(offset)
         if "L" in opening.measurements:
             starts.add(opening.measurements["L"] - offset)
+        if "C" in opening.measurements:
+            starts.add(opening.measurements["C"] - opening.width / 2 - offset)
         if "R" in opening.measurements:
             starts.add(wall_length - opening.measurements["R"] - end)
 
