@@ -13,6 +13,7 @@ pub data Opening {
   height: Extent,
   sill: Length = 0,               // S: from the floor to its bottom edge
   from_left: Length? = none,      // L: from the wall's left end to its left edge
+  center: Length? = none,         // C: from the wall's left end to its center
   from_previous: Length? = none,  // P: from the previous opening's right edge to its left edge
   from_right: Length? = none,     // R: from the wall's right end to its right edge
 }
@@ -71,6 +72,7 @@ fn parse_opening(part: Str) -> Opening {
     height,
     sill: if kind == :window { measurements['S'] } else { 0 },
     from_left: measurements.get('L'),
+    center: measurements.get('C'),
     from_previous: measurements.get('P'),
     from_right: measurements.get('R'),
   }
@@ -80,7 +82,7 @@ fn parse_measurements(words: [Str]) -> Map<u8, Length> {
   var by_letter = Map<u8, Length>()
   for word in words {
     letter = word[0]
-    if letter is not 'S' | 'L' | 'P' | 'R' or word.size == 1 {
+    if letter is not 'S' | 'L' | 'C' | 'P' | 'R' or word.size == 1 {
       fail BadCode { explanation: "`{word}` isn't a measurement, such as L24, R24, P24 or S36" }
     }
 

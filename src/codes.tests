@@ -23,6 +23,7 @@ test "any wall's size and measurements are read exactly" (sketch: Sketch) {
       height: drawn.height,
       sill: drawn.sill else 0,
       from_left: if drawn.has_left { area.left } else { none },
+      center: if drawn.has_center() { (area.left + area.right) / 2 } else { none },
       from_previous: if drawn.has_previous and index > 0 { drawn.gap_before } else { none },
       from_right: if drawn.has_right { sketch.length() - area.right } else { none },
     }
@@ -48,4 +49,12 @@ test "a bad code is explained" {
     == "`1/2` isn't a measurement, such as L24, R24, P24 or S36"
   expect explanation("A: 8'x8' | D3x4 L9-1/32")
     == "`9-1/32` isn't in halves, quarters, eighths or sixteenths of an inch"
+}
+
+test "a bad C is explained as a bad L is" {
+  word = each("L", "Lx", "L-3", "L9-1/32", "L11/2", "L99999999999999999999", "L9 L9")
+  as_left = explanation("A: 8'x8' | D3x4 {word}")
+  expect as_left != "accepted"
+  expect explanation("A: 8'x8' | D3x4 {word.replace("L", "C")}")
+    == as_left.replace("`L", "`C").replace("second L", "second C")
 }

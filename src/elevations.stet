@@ -29,6 +29,7 @@ pub type Problem =
   | past_top(index: Int, excess: Int)
   | before_previous(index: Int, left: Int, previous_right: Int)
   | no_previous
+  | edges_between_sixteenths(index: Int)
   | unlocated(index: Int)
 
 pub fn resolve(wall: Wall) -> Elevation {
@@ -77,6 +78,7 @@ pub spec fn is_described_by(elevation: Elevation, wall: Wall) -> Bool {
         and area.top - area.bottom == opening.height
         and area.bottom == opening.sill
         and (if opening.from_left is some(distance) { area.left == distance })
+        and (if opening.center is some(distance) { distance - area.left == area.right - distance })
         and (if opening.from_right is some(distance) { wall.length - area.right == distance })
         and (if opening.from_previous is some(distance) {
           i > 0 and area.left - elevation.openings[i - 1].area.right == distance
@@ -92,14 +94,15 @@ spec fn is_at(placed: RoughOpening, opening: Opening, left: Int) -> Bool {
     and placed.area.top == opening.sill + opening.height
 }
 
-// The opening is between the wall's ends, and its L and its R are true.
+// The opening is between the wall's ends, and its L, its C and its R are true.
 spec fn suits_ends(wall: Wall, opening: Opening, left: Int) -> Bool {
   0 <= left <= wall.length - opening.width
     and (if opening.from_left is some(distance) { left == distance })
+    and (if opening.center is some(distance) { 2 * left + opening.width == 2 * distance })
     and (if opening.from_right is some(distance) { left + opening.width + distance == wall.length })
 }
 
-// A known edge suits the opening's L and R, and has been carried along its P.
+// A known edge suits the opening's L, C and R, and has been carried along its P.
 spec fn is_followed(wall: Wall, known: [Int?], index: Int) -> Bool {
   (if known[index] is some(left) { suits_ends(wall, wall.openings[index], left) })
     and (if wall.openings[index].from_previous is some(gap) {
@@ -116,7 +119,8 @@ spec fn is_linked(wall: Wall, edges: [Int], index: Int) -> Bool {
   }
 }
 
-// Follows each chain of P measurements forward from its first L or R, and then back to its start.
+// Follows each chain of P measurements forward from its first L, C or R, and then back to its
+// start.
 fn left_edges(wall: Wall) -> List<Int> {
   claim if succeeds {
     result.size == wall.openings.size
@@ -159,6 +163,12 @@ fn agreed_left_edge(wall: Wall, index: Int, previous_left: Int?) -> Int? {
   var readings = List<Reading>()
   if opening.from_left is some(distance) {
     readings.push(Reading { letter: 'L', distance, left: distance })
+  }
+
+  if opening.center is some(distance) {
+    // Half of an odd width would have to be rounded.
+    if opening.width % 2 != 0 { fail Problem.edges_between_sixteenths(index) }
+    readings.push(Reading { letter: 'C', distance, left: distance - opening.width / 2 })
   }
 
   if opening.from_previous is some(distance) {
@@ -204,8 +214,11 @@ pub fn Problem.explanation(self, wall: Wall) -> Text {
       "{wall.opening_name(index)} starts at {in_inches(left)}, but it's listed after "
         + "{wall.opening_name(index - 1)}, which ends at {in_inches(previous_right)}"
     :no_previous => "{wall.opening_name(0)} has a P measurement, but no opening comes before it"
-    :unlocated(index) =>
-      "nothing ties {wall.opening_name(index)} to an end of the wall, so it needs an L or an R"
+    :edges_between_sixteenths(index) =>
+      "{wall.opening_name(index)} is {in_inches(wall.openings[index].width)} wide, so a C puts its "
+        + "edges between sixteenths of an inch, and it needs an L or an R instead"
+    :unlocated(index) => "nothing ties {wall.opening_name(index)} to an end of the wall, "
+      + "so it needs an L, a C or an R"
   }
 }
 

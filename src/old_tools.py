@@ -33,6 +33,7 @@ def _old_opening(opening: Opening) -> wallcodes.Opening:
     given = {
         "S": opening.sill if opening.kind == Kind.window else None,
         "L": opening.from_left,
+        "C": opening.center,
         "P": opening.from_previous,
         "R": opening.from_right,
     }

@@ -33,9 +33,13 @@ pub data OpeningSketch {
   height: Side,
   sill: Gap?,  // A door has none.
   has_left: Bool,
+  wants_center: Bool,
   has_previous: Bool,
   has_right: Bool,
 }
+
+// An odd width has no true C, since its center is between sixteenths.
+pub fn OpeningSketch.has_center(self) -> Bool { @wants_center and @width % 2 == 0 }
 
 pub data Sketch { openings: List<OpeningSketch>, last_gap: Gap, headroom: Gap }
 
@@ -60,7 +64,7 @@ pub fn Sketch.height(self) -> Int {
   (@rough_openings().map(opening => opening.area.top).max() else 1) + @headroom
 }
 
-// Whether each opening has an L or an R, or is linked to one that does.
+// Whether each opening has an L, a C or an R, or is linked to one that does.
 pub fn Sketch.is_located(self) -> Bool {
   var is_anchored = true
   for index, opening in @openings {
@@ -69,7 +73,7 @@ pub fn Sketch.is_located(self) -> Bool {
       is_anchored = false
     }
 
-    if opening.has_left or opening.has_right { is_anchored = true }
+    if opening.has_left or opening.has_center() or opening.has_right { is_anchored = true }
   }
 
   is_anchored
@@ -84,6 +88,10 @@ pub fn Sketch.code(self) -> Text {
     size = "{spelled(opening.width)}x{spelled(opening.height)}"
     code += if opening.sill is some(sill) { " | W{size} S{spelled(sill)}" } else { " | D{size}" }
     if opening.has_right { code += " R{spelled(@length() - placed.area.right)}" }
+    if opening.has_center() {
+      code += " C{spelled((placed.area.left + placed.area.right) / 2)}"
+    }
+
     if opening.has_left { code += " L{spelled(placed.area.left)}" }
     if opening.has_previous and index > 0 { code += " P{spelled(opening.gap_before)}" }
   }

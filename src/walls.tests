@@ -12,6 +12,9 @@ fn outcome(code: Str, rules_text: Str = usual_rules) -> Text {
 expect outcome("Café wall:192x97-2/16|D38x82-1/2 L24|W36x48 R46 P4' S34-1/2")
   == `Café wall: 16'x8'1-1/8" | D3'2"x6'10-1/2" L2' | W3'x4' S2'10-1/2" P4' R3'10"`
 
+expect outcome("Hall: 108x96 | D32x80 C22 | W24x36 R12 P34 C84 L72 S40")
+  == `Hall: 9'x8' | D2'8"x6'8" C1'10" | W2'x3' S3'4" L6' C7' P2'10" R1'`
+
 const one_door = "A: 96x96 | D30x80 L10"
 
 test "a wall is refused if the old reader differs in any way" {
@@ -45,6 +48,8 @@ test "the old writer can't change a name or a measurement, however slightly" {
     "B: 96x96 | D30x80 L10",
     "A: 96x96-1/16 | D30x80 L10",
     "A: 96x96 | D30x80 R56",
+    "A: 96x96 | D30x80 C25",
+    "A: 96x96 | D30x80 L10 C25",
     "A: 96x96 | W30x80 S0 L10",
   )
 
@@ -99,7 +104,10 @@ fn expect_readers_agree(code: Str) {
 
   elevation = elevations.resolve(wall) catch problem {
     // The other problems are about whether the openings fit, which the old reader doesn't ask.
-    if problem is :disagreement(_, _, _) | :no_previous | :unlocated(_) {
+    if problem is :disagreement(_, _, _)
+        | :no_previous
+        | :edges_between_sixteenths(_)
+        | :unlocated(_) {
       expect OldTools.read_dimensions(code) fails glue.LibraryError { .. }
     }
 
@@ -110,8 +118,12 @@ fn expect_readers_agree(code: Str) {
 }
 
 test "after any slip of one key, both readers agree, and there's a frame or an explanation" {
-  code = `A: 16'x8'-1-1/8" | D38x82-1/2 L2' | W3'x48 S34-1/2 P4'1/2" R45-8/16`
-  keys = `0129'"-/x|: DWSLPR.é٣`.char_list().map(key => "{key}") + ["", "\t", "\x0b", "\u{a0}"]
+  code = each(
+    `A: 16'x8'-1-1/8" | D38x82-1/2 L2' | W3'x48 S34-1/2 P4'1/2" R45-8/16`,
+    `A: 16'x96 | D38x80 | W36-2/16x9 S34 P4' C10'8`,
+  )
+
+  keys = `0129'"-/x|: DWSLCPR.é٣`.char_list().map(key => "{key}") + ["", "\t", "\x0b", "\u{a0}"]
   for at in 0..code.size {
     for key in keys {
       for slipped in ["{code[..at]}{key}{code[at..]}", "{code[..at]}{key}{code[at + 1..]}"] {
@@ -130,6 +142,7 @@ test "an explanation names the opening that's at fault, wherever it's listed" {
     ("D30x80 L371", "{door} runs 1\" past the wall's right end"),
     ("D30x80 R371", "{door} runs 1\" past the wall's left end"),
     ("W30x60 S40 L{left}", "{window} runs 4\" past the wall's top"),
+    ("D30-1/16x80 C{left + 15}", "{door} is 30-1/16\" wide, so a C puts its edges between"),
     ("D30x80", "nothing ties {door} to an end of the wall"),
     ("D97x80 L{left}", "the crew's rules have no header as wide as {door}"),
     ("D60x88 L{left}", "the header of {door} needs 4-1/4\" more room"),
