@@ -127,13 +127,15 @@ def measure(length, holes):
     openings, is_tied = [], False
     for index, hole in enumerate(holes):
         true = {"L": hole.left, "R": length - hole.right}
-        given = {letter: true[letter] for letter in "LR" if rng.random() < 0.3}
+        if (center := (hole.left + hole.right) / 2) % SIXTEENTH == 0:
+            true["C"] = center
+        given = {letter: true[letter] for letter in true if rng.random() < 0.3}
         if index > 0 and (not is_tied or rng.random() < 0.6):
             given["P"] = hole.left - holes[index - 1].right
         else:
             is_tied = False
 
-        is_tied = is_tied or "L" in given or "R" in given
+        is_tied = is_tied or any(letter in given for letter in "LCR")
         if index == len(holes) - 1 and not is_tied:
             given["R"] = true["R"]
         if hole.kind == "W":
@@ -152,6 +154,14 @@ def random_case(name, crew):
         hole = holes[index]
         wall.openings[index].measurements |= {"L": hole.left, "R": length - hole.right + SIXTEENTH}
         return write_code(wall), holes, "contradiction"
+
+    if holes and rng.random() < 0.05:
+        index = rng.randrange(len(holes))
+        hole = holes[index]
+        center = (hole.left + hole.right) / 2
+        next_mark = (center // SIXTEENTH + 1) * SIXTEENTH
+        wall.openings[index].measurements |= {"L": hole.left, "C": next_mark}
+        return write_code(wall), holes, "odd width" if center % SIXTEENTH else "contradiction"
 
     try:
         return write_code(wall), holes, model.frame(wall, holes, crew)
@@ -178,6 +188,7 @@ def check_crew(crew, outcomes):
         if isinstance(expected, str):
             assert len(rest) == 2 and rest[1].startswith("NO CUT LIST: "), (expected, sheet)
             assert ("disagree by 1/16" in sheet) == (expected == "contradiction"), sheet
+            assert ("between sixteenths" in sheet) == (expected == "odd width"), sheet
             if "in stock" in expected or "splice" in expected:
                 assert rest[1] == f"NO CUT LIST: {expected}", (expected, sheet)
             else:
@@ -214,9 +225,10 @@ def check_crews(make_crew):
     return outcomes
 
 
-# The walls have reached every outcome: a frame, a contradiction and the model's nine refusals.
+# The walls have reached every outcome: a frame, a contradiction, a C on an odd width and the
+# model's nine refusals.
 outcomes = check_crews(random_crew)
-assert len(outcomes) == 11 and outcomes["framed"] > CREWS * WALLS // 3, outcomes
+assert len(outcomes) == 12 and outcomes["framed"] > CREWS * WALLS // 3, outcomes
 
 # With stock, many walls are spliced, and some are refused for each plate and for long pieces.
 outcomes = check_crews(stocked_crew)
