@@ -34,7 +34,12 @@ pub type Problem =
 
 pub fn resolve(wall: Wall) -> Elevation {
   // Every measurement is true of the result, so a wall whose measurements can't all be true fails.
-  claim if succeeds { is_described_by(result, wall) }
+  claim if succeeds { is_described_by(result, wall) and is_located(wall) }
+
+  // If they can all be true, and they place every opening, this finds the one way that they are.
+  claim every drawn: Elevation {
+    if is_described_by(drawn, wall) and is_located(wall) { succeeds and result == drawn }
+  }
 
   var openings = List<RoughOpening>()
   edges = left_edges(wall)
@@ -86,6 +91,58 @@ pub spec fn is_described_by(elevation: Elevation, wall: Wall) -> Bool {
     }
 }
 
+// The opening has an L, a C or an R, or P measurements lead to it from one that does.
+spec fn is_tied(wall: Wall, index: Int) -> Bool {
+  wall.openings.get(index) is some(opening)
+    and (opening.from_left is not none
+      or opening.center is not none
+      or opening.from_right is not none
+      or (opening.from_previous is not none and index > 0 and is_tied(wall, index - 1)))
+}
+
+// Every chain is tied by the time that it ends.
+spec fn is_located(wall: Wall) -> Bool {
+  every i in 0..wall.openings.size {
+    is_tied(wall, i) or wall.openings.get(i + 1)?.from_previous is not none
+  }
+}
+
+// Swapping any Cs for the matching Ls changes neither whether a wall resolves, nor its elevation.
+pub proof fn center_is_like_left(by_center: Wall, by_left: Wall) {
+  require has_lefts_for_centers(by_left, by_center)
+
+  claim if resolve(by_center) returns found { resolve(by_left) returns other and other == found }
+  claim if resolve(by_left) returns found { resolve(by_center) returns other and other == found }
+
+  prove every i in 0..by_left.openings.size { is_tied(by_center, i) == is_tied(by_left, i) } by {
+    is_tied_alike(by_center, by_left, i)
+  }
+}
+
+// The walls are the same, but some openings have the matching L in place of a C.
+pub spec fn has_lefts_for_centers(by_left: Wall, by_center: Wall) -> Bool {
+  by_left.length == by_center.length
+    and by_left.height == by_center.height
+    and by_left.openings.size == by_center.openings.size
+    and every i, opening in by_center.openings {
+      other = by_left.openings[i]
+      other == opening
+        or (opening.center is some(center)
+          and other.from_left is some(left)
+          and 2 * left + opening.width == 2 * center
+          and opening == Opening { ..other, from_left: none, center }
+          and other.center is none)
+    }
+}
+
+proof fn is_tied_alike(by_center: Wall, by_left: Wall, index: Int) {
+  require has_lefts_for_centers(by_left, by_center), 0 <= index < by_left.openings.size
+
+  claim is_tied(by_center, index) == is_tied(by_left, index)
+
+  if index > 0 { is_tied_alike(by_center, by_left, index - 1) }
+}
+
 spec fn is_at(placed: RoughOpening, opening: Opening, left: Int) -> Bool {
   placed.kind == opening.kind
     and placed.area.left == left
@@ -128,9 +185,24 @@ fn left_edges(wall: Wall) -> List<Int> {
       and every i in 0..result.size { is_linked(wall, result, i) }
   }
 
+  claim if succeeds { is_located(wall) }
+  claim every drawn: Elevation {
+    if is_described_by(drawn, wall) and is_located(wall) {
+      succeeds and every i, left in result { left == drawn.openings[i].area.left }
+    }
+  }
+
   var known = List<Int?>()
   for index in 0..wall.openings.size {
     invariant known.size == index and every i in 0..index { is_followed(wall, known, i) }
+    invariant every i in 0..index { (known[i] is not none) == is_tied(wall, i) }
+    invariant every drawn: Elevation {
+      if is_described_by(drawn, wall) {
+        every i in 0..index {
+          if known[i] is some(left) { left == drawn.openings[i].area.left }
+        }
+      }
+    }
 
     known.push(agreed_left_edge(wall, index, if index == 0 { none } else { known[index - 1] }))
   }
@@ -144,6 +216,15 @@ fn left_edges(wall: Wall) -> List<Int> {
 
     // Every P to the right of here is already true.
     invariant every i in index + 1..known.size { is_linked(wall, edges, i) }
+    invariant every i in index..known.size {
+      is_tied(wall, i) or wall.openings.get(i + 1)?.from_previous is not none
+    }
+
+    invariant every drawn: Elevation {
+      if is_described_by(drawn, wall) {
+        every i in index..known.size { edges[i] == drawn.openings[i].area.left }
+      }
+    }
 
     if known[index] is some(left) {
       edges[index] = left

@@ -23,6 +23,11 @@ pub fn work_out(code: Str, rules: Rules) -> CheckedWall {
     result.wall == codes.parse(code) and result.frame.rules == rules
   }
 
+  // The frame depends on where the openings are, and not on which measurements put them there.
+  claim if succeeds {
+    result.frame == frames.frame(elevations.resolve(result.wall), rules)
+  }
+
   // The old reader was given the same code, and found the same openings.
   claim if succeeds {
     any OldTools.read_dimensions(asked) returned found {
