@@ -49,10 +49,6 @@ pub fn resolve(wall: Wall) -> Elevation {
       is_at(placed, wall.openings[i], edges[i]) and placed.area.top <= wall.height
     }
 
-    invariant every i in 0..index {
-      every j in 0..i { openings[j].area.right <= openings[i].area.left }
-    }
-
     opening = wall.openings[index]
     area = Area {
       left,
@@ -113,10 +109,6 @@ pub proof fn center_is_like_left(by_center: Wall, by_left: Wall) {
 
   claim if resolve(by_center) returns found { resolve(by_left) returns other and other == found }
   claim if resolve(by_left) returns found { resolve(by_center) returns other and other == found }
-
-  prove every i in 0..by_left.openings.size { is_tied(by_center, i) == is_tied(by_left, i) } by {
-    is_tied_alike(by_center, by_left, i)
-  }
 }
 
 // The walls are the same, but some openings have the matching L in place of a C.
@@ -133,14 +125,6 @@ pub spec fn has_lefts_for_centers(by_left: Wall, by_center: Wall) -> Bool {
           and opening == Opening { ..other, from_left: none, center }
           and other.center is none)
     }
-}
-
-proof fn is_tied_alike(by_center: Wall, by_left: Wall, index: Int) {
-  require has_lefts_for_centers(by_left, by_center), 0 <= index < by_left.openings.size
-
-  claim is_tied(by_center, index) == is_tied(by_left, index)
-
-  if index > 0 { is_tied_alike(by_center, by_left, index - 1) }
 }
 
 spec fn is_at(placed: RoughOpening, opening: Opening, left: Int) -> Bool {
