@@ -44,11 +44,16 @@ from left to right.
 | `D38x82-1/2`, `W36x48` | a door or a window, with its rough opening's width and height |
 | `S34-1/2` | the floor to the top of a window's sill |
 | `L24` | the wall's left end to the opening's left edge |
+| `C5'` | the wall's left end to the opening's center |
 | `R46` | the wall's right end to the opening's right edge |
 | `P4'` | the previous opening's right edge to this one's left edge |
 
-Openings that are joined by `P` make a chain, which needs an `L` or an `R` on any one of them. Any
-further measurements have to agree exactly.
+Openings that are joined by `P` make a chain, which needs an `L`, a `C` or an `R` on any one of
+them. Any further measurements have to agree exactly.
+
+A `C` puts the left edge at `C` less half the width, so `W36x48 S34-1/2 C5'` runs from 42" to 78".
+Nothing is rounded, so a `C` is refused on an opening that's an odd number of sixteenths wide, such
+as 30-1/16". Its edges would fall between sixteenths. Place that one by an `L`, an `R` or a `P`.
 
 A code must fit on one line, and lines are never joined. A line is *loose* if it has no colon, and is
 neither blank nor a comment. It's refused, and so is the wall before it, even if blanks or comments
@@ -114,6 +119,12 @@ by a loose line. Such a wall is refused, so it gets no sheet and adds nothing to
 comment that could be read as a wall is listed as skipped. Finding where the file's lines end is
 only tested, and so are the warning and the loose line's number in the explanation.
 
+**Placing the openings** succeeds whenever each chain has an `L`, a `C` or an `R`, and all the
+measurements can be true in whole sixteenths, with the openings in order and inside the wall.
+Swapping any `C` for the matching `L` changes neither whether they're placed nor where, and a wall's
+frame depends only on its size, its placed openings and the rules. That the old tools accept both
+codes, and that the same marks, cut list and order are then printed, is only tested.
+
 **For every wall that's framed,** under any rules:
 - It's the wall that its code was read as, and every measurement that was read is exactly true of
   it. So a wall whose measurements contradict each other is never framed. Reading the code is only
@@ -165,7 +176,8 @@ that fails either check is refused, and it's proved that no framed wall skips th
 - Reading and writing lengths, which are whole numbers of sixteenths throughout. Every mark on a
   100-foot tape is tried.
 - Reading codes, and the line breaks of a plan or of the rules.
-- That good rules and good walls aren't refused, and that a `lowest-wall` above `tallest-wall` is.
+- That good rules and good walls aren't refused, apart from placing their openings, and that a
+  `lowest-wall` above `tallest-wall` is.
 - That a repeated rule, `stock` line or stock length is refused.
 - That each splice is at the farthest allowed place, and is in a doorway only as a last resort.
 - Which pieces share a board, and that it's bought at the shortest length that they fit.
