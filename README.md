@@ -109,37 +109,40 @@ of those boards is then bought at the shortest length that its pieces fit.
 - So is an opening whose king would need a shim, as `D30x80 L4` does under the sample rules.
 
 ## What's proved
-**The crew's rules** are just what the lines of their file say. None is changed, left out or made
-up, and every wall is framed by them. If they have any stock, they have some of each lumber that they
-name. Loading the file is only tested, and so are keeping the `stock` lines in order and the number
-that a length such as `1-1/2` stands for.
+The proofs begin with a file's lines, and with each code and length as it was read. They end with
+the positions and counts that are to be printed. The reading and the printing are
+[only tested](#whats-only-tested).
 
-**Each line of a plan** is tried as a wall, unless it's blank, a comment, or a wall that's followed
-by a loose line. Such a wall is refused, so it gets no sheet and adds nothing to the total. A
-comment that could be read as a wall is listed as skipped. Finding where the file's lines end is
-only tested, and so are the warning and the loose line's number in the explanation.
+**The crew's rules** are just what the lines of their file say. None is changed, left out or made
+up, and the same rules are used for every wall. If they give any stock, they give some for each
+lumber that they name.
+
+**Each line of a plan** is either framed or refused, unless it's blank or a comment. A wall that's
+followed by a loose line is refused. A comment is never framed, and if it could be read as a wall,
+it's listed as skipped. A comment here has only blanks before its `#`, and some unseen characters,
+such as direction marks and soft hyphens, don't count as blanks.
 
 **Placing the openings** succeeds whenever each chain has an `L`, a `C` or an `R`, and all the
 measurements can be true in whole sixteenths, with the openings in order and inside the wall.
-Swapping any `C` for the matching `L` changes neither whether they're placed nor where, and a wall's
-frame depends only on its size, its placed openings and the rules. That the old tools accept both
-codes, and that the same marks, cut list and order are then printed, is only tested.
+Swapping a `C` for the matching `L` changes neither whether the openings are placed nor where. A
+wall's frame depends only on its size, its placed openings and the rules.
 
 **For every wall that's framed,** under any rules:
-- It's the wall that its code was read as, and every measurement that was read is exactly true of
-  it. So a wall whose measurements contradict each other is never framed. Reading the code is only
-  tested.
-- Its height is within the crew's `lowest-wall` and `tallest-wall`, where the rules give them.
+- It has the size and the openings that were read from its code, and every measurement is exactly
+  true of it. So a wall whose measurements contradict each other is never framed.
+- Its height is within the crew's `lowest-wall` and `tallest-wall`, where the rules give them. That
+  its length is within `longest-wall` is only tested.
 - No stud or other piece passes through an opening. The one exception is the bottom plate, which
   runs across an opening that reaches the floor, and is sawn out once the wall stands.
 - At every height, no gap outside an opening is wider than the spacing less one stud's thickness.
 - No piece sticks out of the wall, and no two overlap.
 - It has a bottom plate, the crew's number of top plates, and a full-height stud at each end.
-- A plate's pieces make up the wall's whole length. It's in one piece unless the wall is longer than
-  any board of its lumber in stock.
-- If the rules give stock, it has a board that's long enough for each piece.
-- Each splice is centered on a stud, a king or a cripple on that plate's side, at least `plate-lap`
-  from both ends of the wall, or else it's in the bottom plate, within a doorway or at its edge.
+- A plate's pieces make up the wall's whole length. A plate is in one piece unless the wall is longer
+  than its lumber's longest board.
+- If the rules give stock, no piece is longer than its lumber's longest board.
+- Each splice is centered on a stud, a king or a cripple that touches its plate, at least `plate-lap`
+  from both ends of the wall. The bottom plate may instead be spliced anywhere in a doorway, edges
+  included.
 - Splices in neighboring top plates are at least `plate-lap` apart.
 - Each opening has the header and the jacks of the narrowest `header` line that's wide enough, and
   a king on each side. If it's above the floor, it has a sill, which lies on the bottom plate or has
@@ -149,24 +152,20 @@ codes, and that the same marks, cut list and order are then printed, is only tes
 - Each piece is the right length for its role and its place. A jack, for one, reaches from the
   bottom plate to its opening's header.
 
-**Spacing a row of studs or cripples** puts one at every layout position that's free. Apart from the
-row's ends, it puts one off the layout only where the gap would be too wide without it. This is
-proved of a row by itself. That a whole wall has just those studs and cripples is only tested.
+**A row of studs or cripples** has one centered on each multiple of the spacing where there's room.
+Apart from the row's ends, it has one elsewhere only if the gap would be too wide without it. This
+is proved of a row by itself. That a whole wall has just those studs and cripples is only tested.
 
-**A cut list** counts exactly its wall's boards, by role, lumber and length, and has one row for
-each such cut, with its whole quantity. The total counts exactly the boards of the framed walls.
-These proofs stop at the rows and the counts, so turning them into text is only tested.
+**A cut list** counts exactly its wall's pieces, with one row for each combination of role, lumber
+and length. The total counts exactly the pieces of the framed walls.
 
 **The lumber order** has only boards that are in stock, each with room for its pieces and the kerfs
 between them. Together they yield exactly the framed walls' pieces, by lumber and length. There's
-one order if the rules give stock and a wall is framed, and otherwise none. Turning it into text is
-only tested, as is adding up `Boards to buy`.
+one order if the rules give stock and a wall is framed, and otherwise none.
 
-**Sawing out the bottom plate** has a line written for exactly the openings that reach the floor,
-and so for every opening that any lumber crosses. The lines' words, lengths and order are only
-tested, and so is putting them on the sheet.
+**The openings where the bottom plate is to be sawn out** are exactly those that reach the floor.
 
-**A refused wall** has no sheet written for it, and the run doesn't succeed.
+**A refused wall** gets no sheet, adds nothing to the total or the order, and makes the run fail.
 
 ## What's checked on every run
 The old reader finds the same openings, and the rewritten code reads back as the same wall. A wall
@@ -175,14 +174,17 @@ that fails either check is refused, and it's proved that no framed wall skips th
 ## What's only tested
 - Reading and writing lengths, which are whole numbers of sixteenths throughout. Every mark on a
   100-foot tape is tried.
-- Reading codes, and the line breaks of a plan or of the rules.
-- That good rules and good walls aren't refused, apart from placing their openings, and that a
-  `lowest-wall` above `tallest-wall` is.
-- That a repeated rule, `stock` line or stock length is refused.
+- Loading the plan and the rules, finding where their lines end, and reading codes.
+- That good rules and good walls aren't refused, apart from placing their openings.
+- That the old tools accept a `C` whenever they accept the matching `L`, and that the same marks, cut
+  list and order are then printed.
+- That the rules are refused if they repeat a rule, a `stock` line or a stock length, or if
+  `lowest-wall` is above `tallest-wall`.
 - That each splice is at the farthest allowed place, and is in a doorway only as a last resort.
 - Which pieces share a board, and that it's bought at the shortest length that they fit.
 - All that's printed: the openings, the tape marks, the splices, the cut lists, the lines about
-  sawing, the order, the explanations, and the exit codes.
+  sawing, the order, the explanations, the warnings and the exit codes. That includes the order of
+  the rows, and adding up `Boards to buy`.
 - All of the Python.
 
 test/model.py is a second, plain framer. test/many_crews.py writes the rules of 120 random crews,
