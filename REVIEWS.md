@@ -62,3 +62,48 @@ These aren't counted as bugs, but each could hurt a crew. The worst is first.
 It said that every wall is proved to be framed by the crew's rules, but no claim keeps a wall within
 `longest-wall`. That's only tested, and README.md now says so. It also says now that the proofs take
 the meaning of "blank" as given, which is how they hold despite the bug above.
+
+## 2027-01-08, a second look at the same code
+No new bug. This review looked at other crews' rules, the advice in explanations, and how files reach
+the program. The code hasn't changed, so the bug above is still there. The inputs use
+examples/crew.rules, with any change that's named.
+
+### For the owner to decide
+Each follows README.md or a ticket, but could hurt a crew. The worst is first.
+
+1. **A wrap can be missed with no warning at all.** `Hall: 8'x97-1/8`, followed by the line
+   `| D32x82-1/2 L24  # slab: 30x80`, gets studs through its door, as in gap 1 above. But here line 2
+   is framed too, as a wall 30" long. Both are ordered, and the exit code is 0. Should a name with a
+   `|` be refused?
+2. **Joining two plans can lose a wall.** If one ends in `# checked by: Sam` with no line break, and
+   the next begins `B: 12'x8'`, then after `cat` B is part of the comment. The comment's own colon
+   stops the warning, and the exit code is 0. This is another way into gap 2 above.
+3. **A slipped foot mark in the rules is built.** With `spacing 16'`, `A: 16'x97-1/8` gets only its
+   two end studs. With `plate-lap 4`, a 20' wall's top splices are 16" apart. Both exit with 0, and
+   no sheet shows the rules. Should the output repeat them, or should they have limits?
+4. **A space in a stock length makes two lengths.** `stock 2x4 92 5/8 8' 12' 16'` gives boards of 92"
+   and of 5/8". For examples/house.plan, the order then has no precut studs, 37 boards of 16' in place
+   of 16, and one of 92", and the exit code is 0. In a code or any other rule, such a space is
+   refused. Should very short stock be refused?
+5. **With short stock, many plain walls have no place for a splice.** Of those from 4' to 40' in whole
+   feet, 11 of 37 are refused if the longest 2x4 is 10', and 24 if it's 8'. With 10' boards,
+   `A: 16'x97-1/8` is one, though splices at 96" in top plate 1, and at 48" and 144" in top plate 2,
+   would be on studs and a lap apart. Should a second layout be tried?
+6. **The advice for a crowded opening only ever says "farther".** `A: 8'x8' | D30x80 L3-1/16` is told
+   to move 1-7/16" farther from the end, though 1/16" nearer is framed. `A: 37x8' | D30x80 L3` is
+   sent 1/2" to the left, and from there 1/2" back, since no place in that wall works.
+
+### What else was tried, and was right
+- 12,000 walls under 300 random crews, with odd thicknesses, tight spacings, up to four top plates,
+  odd kerfs and laps, and headers cut from the studs' lumber. The splices, the refusals for stock and
+  the boards' cuts matched a new model, written from the ticket. 5,297 were framed, 2,547 with splices.
+- 4,620 explanations that ask for more room. Giving just that much ends the complaint, and a
+  sixteenth less doesn't.
+- All 137,256 spellings of up to six characters from `012'"-/`, as a wall's length. The program and
+  the old reader accept the same ones, with the same values.
+- A byte order mark at the start of either file, UTF-16, no-break spaces in a code, and names in
+  other scripts. The two files swapped, or cut short. What's left is used only if it's a valid file.
+- Closed standard streams, slow pipes, twelve runs at once, an empty environment, a wrong
+  `PYTHONHOME`, and another wallcodes.py in the current folder and on `PYTHONPATH`.
+- Size: 200,000 refused walls, a chain of 20,000 doors placed from the right, and a wall of 200,000'
+  each took under 1 s. 20,000 walls of random sizes took 3 s.
