@@ -95,7 +95,7 @@ test "the sample stock is read as it's written" {
 test "any line about stock calls for all of them" {
   rule = each("kerf", "plate-lap", "stock 2x4", "stock 2x6", "stock 2x10")
   expect explanation(stocked_rules.replace(rule, "# {rule}")).starts_with("a line like `{rule} ")
-  expect explanation("{usual_rules}{rule} 1").ends_with("is missing")
+  expect explanation("{usual_rules}{rule} 3'").ends_with("is missing")
 }
 
 test "nothing about stock may be repeated" {

@@ -95,11 +95,11 @@ test "a piece may be as long as its lumber's longest board, but no longer" {
 }
 
 test "of the pieces that are too long, the cut list's first is named" {
-  rules = stocked_rules.replace("2x6 8' 12'", "2x6 2'")
-  openings = "D30x80 L9 | D40x80 P9 | D60x80 P9"
+  rules = stocked_rules.replace("2x6 8' 12'", "2x6 3'")
+  openings = "D36x80 L9 | D40x80 P9 | D60x80 P9"
   expect explanation("16'x96 | {openings}", rules)
     == `no 2x6 in stock is long enough for a header of 43"`
-  expect explanation("16'x96 | {openings}", rules.replace("92-5/8 8' 12' 16'", "2'"))
+  expect explanation("16'x96 | {openings}", rules.replace("92-5/8 8' 12' 16'", "3'"))
     == `no 2x4 in stock is long enough for a stud of 91-1/2"`
 }
 

@@ -1,22 +1,28 @@
 import ./areas { Area }
 import ./frames { Piece }
 
-// Orders pieces of one lumber, whose roles alternate. All of the lengths are in sixteenths.
-fn batches_for(pieces: [Int], take boards: List<Extent>, kerf: Length) -> List<Batch> {
+const yard = 3 * lengths.foot
+
+// Orders pieces of one lumber, whose roles alternate. Its arguments are in yards, so that any
+// number will do for a board.
+fn batches_for(pieces: [Int], boards: [Int], kerf: Int) -> List<Batch> {
   var cut_list = CutList.new()
   for index, length in pieces {
-    area = Area { left: 0, right: length, bottom: 0, top: length }
+    area = Area { left: 0, right: length * yard, bottom: 0, top: length * yard }
     cut_list.add([Piece { role: if index % 2 == 0 { :stud } else { :sill }, area, lumber: "2x4" }])
   }
 
-  var stock = Stock { boards: Map(), kerf, plate_lap: 1 }
-  stock.boards["2x4"] = boards
+  var stock = Stock { boards: Map(), kerf: kerf * yard, plate_lap: yard }
+  stock.boards["2x4"] = boards.map(length => Extent(length * yard))
   order(cut_list, stock)
 }
 
-fn ordered(pieces: [Int], take boards: List<Extent>, kerf: Length) -> Text {
+fn ordered(pieces: [Int], boards: [Int], kerf: Int) -> Text {
   batches_for(pieces, boards, kerf)
-    .map(batch => "{batch.quantity} of {batch.board.length}: {batch.board.pieces}")
+    .map(batch => {
+      board = batch.board
+      "{batch.quantity} of {board.length / yard}: {board.pieces.map(piece => piece / yard)}"
+    })
     .join("; ")
 }
 
@@ -48,18 +54,18 @@ test "an order yields just its pieces, and lists each way of cutting once" (
   kerf: Kerf,
 ) {
   pieces = drawn.map(length => Int(length))
-  var boards: List<Extent> = [30]
+  var boards: List<Int> = [30]
   for length in other_boards { _ = boards.push_unique(length) }
 
   batches = batches_for(pieces, boards, kerf)
   var yielded = List<Int>()
   for batch in batches {
     board = batch.board
-    expect boards.has(board.length)
-      and board.pieces.sum(piece => piece + kerf) <= board.length + kerf
+    expect boards.any(length => length * yard == board.length)
+      and board.pieces.sum(piece => piece + kerf * yard) <= board.length + kerf * yard
     expect batches.count(other => other.board == board) == 1
     for _ in 0..batch.quantity { yielded.extend(board.pieces) }
   }
 
-  expect yielded.sorted() == pieces.sorted()
+  expect yielded.sorted() == pieces.map(piece => piece * yard).sorted()
 }

@@ -63,6 +63,6 @@ test "a header or a sill that touches a plate carries no splice" {
 }
 
 test "a piece that's too long is named before a plate that can't be spliced" {
-  expect ends("30'x96 | D30x80 L10", with_lap("60'").replace("2x6 8' 12'", "2x6 2'"))
-    == `no 2x6 in stock is long enough for a header of 33"`
+  expect ends("30'x96 | D36x80 L10", with_lap("60'").replace("2x6 8' 12'", "2x6 3'"))
+    == `no 2x6 in stock is long enough for a header of 39"`
 }

@@ -58,10 +58,10 @@ test "the old writer can't change a name or a measurement, however slightly" {
 }
 
 test "the old writer's refusal comes before one about stock" {
-  rules = stocked_rules.replace("2x6 8' 12'", "2x6 2'")
-  expect outcome(one_door, rules) == `no 2x6 in stock is long enough for a header of 33"`
+  (code, rules) = ("A: 96x96 | D36x80 L10", stocked_rules.replace("2x6 8' 12'", "2x6 3'"))
+  expect outcome(code, rules) == `no 2x6 in stock is long enough for a header of 39"`
   OldTools.write_code.answer_next("A: 96x96")
-  expect outcome(one_door, rules) == "the old writer changes this wall to `A: 96x96`"
+  expect outcome(code, rules) == "the old writer changes this wall to `A: 96x96`"
 }
 
 type BrokenTools { can_read: Bool }

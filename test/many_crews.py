@@ -65,9 +65,9 @@ def stocked_crew():
         return near([centered], rng.choice([usual, centered]))
 
     def boards():
-        lengths = [length(70, 200), *(length(4, 120) for _ in range(rng.randint(0, 3)))]
+        lengths = [length(70, 200), *(length(36, 120) for _ in range(rng.randint(0, 3)))]
         rng.shuffle(lengths)
-        return list(dict.fromkeys(lengths))
+        return list(dict.fromkeys(max(36, board) for board in lengths))
 
     kerf = rng.choice([0, Fraction(1, 8), inches(0, 3)])
     crew.stock = Stock({lumber: boards() for lumber in lumbers}, kerf, length(SIXTEENTH, 50))
