@@ -1492,3 +1492,11 @@ test "a C that would have to be rounded gets no cut list" with scenarios {
     }
   })
 }
+
+test "rules with a space in a stock length can't be used" with scenarios {
+  with_tool(() => {
+    write_file("rules", stocked_rules.replace("92-5/8", "92 5/8"))
+    expect run_command("--rules rules", input: "East: 12'x97-1/8\n")
+      == bad_input("rules: line 12: a stock length has to be at least 3', and `5/8` isn't")
+  })
+}
