@@ -1,7 +1,7 @@
 // The crew's framing rules, and the file that they're written in.
 import ./lengths { Extent, Length, in_inches }
 import ./rule_lines { gives_header, gives_length, gives_lumber, gives_stock, gives_top_plates }
-import ./stocks { BoardLengths, Stock }
+import ./stocks { BoardLength, BoardLengths, Stock }
 
 pub type Count = Int where 1 <= it <= 255
 
@@ -246,7 +246,7 @@ fn parse_board_lengths(words: [Str]) -> BoardLengths {
     result.size == words.size and every i, length in result { rule_lines.spells(words[i], length) }
   }
 
-  var boards = List<Extent>()
+  var boards = List<BoardLength>()
   for word in words {
     length = lengths.parse_extent(word)
     if boards.has(length) { fail BadRules { explanation: "`{word}` repeats a length" } }

@@ -117,3 +117,17 @@ test "each line about stock needs a length, and only the kerf may be zero" {
 
 // Stock of other lumber is allowed.
 expect explanation("{stocked_rules}stock 4x4 8'") == "accepted"
+
+test "stock of any lumber is accepted just if it's 3' or more, wherever it's listed" {
+  lumber = each("2x4", "2x10", "4x4")
+  others = stocked_rules.replace("stock {lumber}", "# stock {lumber}")
+  for length in 0..4 * lengths.foot {
+    for word in [in_inches(length), lengths.in_feet(length)] {
+      refusal = "line 1: a stock length has to be at least 3', and `{word}` isn't"
+      for listed in [word, "{word} 8'", "8' {word} 12'"] {
+        expect explanation("stock {lumber} {listed}\n{others}")
+          == if length >= 36 * 16 { "accepted" } else { refusal }
+      }
+    }
+  }
+}

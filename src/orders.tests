@@ -13,7 +13,7 @@ fn batches_for(pieces: [Int], boards: [Int], kerf: Int) -> List<Batch> {
   }
 
   var stock = Stock { boards: Map(), kerf: kerf * yard, plate_lap: yard }
-  stock.boards["2x4"] = boards.map(length => Extent(length * yard))
+  stock.boards["2x4"] = boards.map(length => stocks.BoardLength(length * yard))
   order(cut_list, stock)
 }
 

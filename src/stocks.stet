@@ -1,7 +1,11 @@
 // The boards that a crew can buy, and its rules for cutting and joining them.
-import ./lengths { Extent, Length }
+import ./lengths { Extent, Length, foot }
 
-pub type BoardLengths = List<Extent> where not it.is_empty()
+// Anything shorter is taken for a slip, such as the 5/8 in "92 5/8".
+pub const min_board_length = 3 * foot
+
+pub type BoardLength = Extent where it >= min_board_length
+pub type BoardLengths = List<BoardLength> where not it.is_empty()
 
 pub data Stock {
   boards: Map<Text, BoardLengths>,  // by lumber, in the order of the `stock` lines
