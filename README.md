@@ -74,7 +74,7 @@ There are no defaults. examples/crew.rules is a sample, and isn't structural adv
 | `longest-wall 60'` | the length above which a wall is taken for a mistake |
 | `lowest-wall 2'`, `tallest-wall 16'` | the limits on a wall's height, plates included. A wall exactly at one is framed. Leave either out to have no such limit. The lowest can't be above the tallest. |
 | `header up-to 4' lumber 2x6 depth 5-1/2 plies 2 jacks 1` | the header for openings up to that width, and the jacks under each of its ends. Write a line for each size. |
-| `stock 2x4 92-5/8 8' 12' 16'` | the lengths of board that can be bought, in any order. Write one line for each lumber. |
+| `stock 2x4 92-5/8 8' 12' 16'` | the lengths of board that can be bought, in any order. Each is at least 3'. Write one line for each lumber. |
 | `kerf 1/8` | the width of a saw cut, which may be zero |
 | `plate-lap 4'` | the least distance from a splice to the wall's ends, and to the splices in a top plate directly beneath |
 

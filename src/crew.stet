@@ -1,5 +1,5 @@
 // The crew's framing rules, and the file that they're written in.
-import ./lengths { Extent, Length, in_inches }
+import ./lengths { Extent, Length, in_feet, in_inches }
 import ./rule_lines { gives_header, gives_length, gives_lumber, gives_stock, gives_top_plates }
 import ./stocks { BoardLength, BoardLengths, Stock }
 
@@ -174,6 +174,10 @@ fn missing(sample: Str) -> BadRules {
   BadRules { explanation: "a line like `{sample}` is missing" }
 }
 
+fn beyond_limit(requirement: Str, limit: Extent, word: Str) -> BadRules {
+  BadRules { explanation: "{requirement} {in_feet(limit)}, and `{word}` isn't" }
+}
+
 fn Draft.add(edit self, line: Str) {
   claim if succeeds { @follows(line) }
 
@@ -248,7 +252,8 @@ fn parse_board_lengths(words: [Str]) -> BoardLengths {
 
   var boards = List<BoardLength>()
   for word in words {
-    length = lengths.parse_extent(word)
+    length = BoardLength.of(lengths.parse(word))
+      else fail beyond_limit("a stock length has to be at least", stocks.min_board_length, word)
     if boards.has(length) { fail BadRules { explanation: "`{word}` repeats a length" } }
     boards.push(length)
   }

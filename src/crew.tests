@@ -110,8 +110,9 @@ test "each line about stock needs a length, and only the kerf may be zero" {
   rule = each("kerf", "plate-lap", "stock 2x4")
   expect explanation(rule) == "line 1: `{rule}` isn't a rule"
   expect explanation("{rule} 8ft").starts_with("line 1: `8ft` isn't a length")
-  expect explanation(each("plate-lap 0", "stock 2x4 8' 0"))
-    == "line 1: `0` has to be more than zero"
+  expect explanation("plate-lap 0") == "line 1: `0` has to be more than zero"
+  expect explanation("stock 2x4 8' 0")
+    == "line 1: a stock length has to be at least 3', and `0` isn't"
   expect parse(stocked_rules.replace("kerf 1/8", "kerf 0")).stock?.kerf == 0
 }
 
@@ -122,7 +123,7 @@ test "stock of any lumber is accepted just if it's 3' or more, wherever it's lis
   lumber = each("2x4", "2x10", "4x4")
   others = stocked_rules.replace("stock {lumber}", "# stock {lumber}")
   for length in 0..4 * lengths.foot {
-    for word in [in_inches(length), lengths.in_feet(length)] {
+    for word in [in_inches(length), in_feet(length)] {
       refusal = "line 1: a stock length has to be at least 3', and `{word}` isn't"
       for listed in [word, "{word} 8'", "8' {word} 12'"] {
         expect explanation("stock {lumber} {listed}\n{others}")
