@@ -1500,3 +1500,20 @@ test "rules with a space in a stock length can't be used" with scenarios {
       == bad_input("rules: line 12: a stock length has to be at least 3', and `5/8` isn't")
   })
 }
+
+test "rules with a stray foot mark in the spacing can't be used" with scenarios {
+  with_tool(() => {
+    write_file("rules", stocked_rules.replace("spacing 16", "spacing 16'"))
+    expect run_command("--rules rules", input: "A: 16'x97-1/8\n")
+      == bad_input("rules: line 2: `spacing` has to be at most 4', and `16'` isn't")
+  })
+}
+
+test "rules with a plate lap of only inches can't be used" with scenarios {
+  lap = each("4", "11-15/16")
+  with_tool(() => {
+    write_file("rules", stocked_rules.replace("plate-lap 4'", "plate-lap {lap}"))
+    expect run_command("--rules rules", input: "A: 20'x97-1/8\n")
+      == bad_input("rules: line 16: `plate-lap` has to be at least 1', and `{lap}` isn't")
+  })
+}
