@@ -1,13 +1,17 @@
 // The crew's framing rules, and the file that they're written in.
-import ./lengths { Extent, Length, in_feet, in_inches }
+import ./lengths { Extent, Length, foot, in_feet, in_inches }
 import ./rule_lines { gives_header, gives_length, gives_lumber, gives_stock, gives_top_plates }
-import ./stocks { BoardLength, BoardLengths, Stock }
+import ./stocks { BoardLength, BoardLengths, PlateLap, Stock }
 
+// Anything more is taken for a slip, such as 16' for 16.
+const max_spacing = 4 * foot
+
+pub type Spacing = Extent where it <= max_spacing
 pub type Count = Int where 1 <= it <= 255
 
 pub data Rules {
-  spacing: Extent,  // between the centers of studs
-  lumber: Text,     // what everything but a header is cut from
+  spacing: Spacing,  // between the centers of studs
+  lumber: Text,      // what everything but a header is cut from
   thickness: Extent,
   top_plates: Count,
   longest_wall: Extent,
@@ -36,7 +40,7 @@ pub data BadRules { explanation: Text }
 
 // The rules that have been read so far.
 type Draft {
-  spacing: Extent? = none,
+  spacing: Spacing? = none,
   lumber: (Text, Extent)? = none,
   top_plates: Count? = none,
   longest_wall: Extent? = none,
@@ -45,7 +49,7 @@ type Draft {
   headers: List<HeaderRule> = [],
   boards: Map<Text, BoardLengths> = Map(),
   kerf: Length? = none,
-  plate_lap: Extent? = none,
+  plate_lap: PlateLap? = none,
 }
 
 // No rule has a default, since a wrong guess would be built.

@@ -100,7 +100,7 @@ test "any line about stock calls for all of them" {
 
 test "nothing about stock may be repeated" {
   rule = each("kerf", "plate-lap")
-  expect explanation("{rule} 1\n{rule} 1") == "line 2: this rule was already given"
+  expect explanation("{rule} 1'\n{rule} 1'") == "line 2: this rule was already given"
   expect explanation("kerf 0\nkerf 0") == "line 2: this rule was already given"
   expect explanation("stock 4x4 8'\nstock 4x4 12'") == "line 2: there's already stock for 4x4"
   expect explanation("stock 4x4 8' 12' 96") == "line 1: `96` repeats a length"
@@ -122,7 +122,7 @@ expect explanation("{stocked_rules}stock 4x4 8'") == "accepted"
 test "stock of any lumber is accepted just if it's 3' or more, wherever it's listed" {
   lumber = each("2x4", "2x10", "4x4")
   others = stocked_rules.replace("stock {lumber}", "# stock {lumber}")
-  for length in 0..4 * lengths.foot {
+  for length in 0..4 * foot {
     for word in [in_inches(length), in_feet(length)] {
       refusal = "line 1: a stock length has to be at least 3', and `{word}` isn't"
       for listed in [word, "{word} 8'", "8' {word} 12'"] {
@@ -130,5 +130,23 @@ test "stock of any lumber is accepted just if it's 3' or more, wherever it's lis
           == if length >= 36 * 16 { "accepted" } else { refusal }
       }
     }
+  }
+}
+
+test "a spacing that has room for the studs is accepted just if it's 4' or less" {
+  others = stocked_rules.replace("spacing 16", "")
+  for length in 3 * 16..=25 * foot {
+    refusal = "line 1: `spacing` has to be at most 4', and `{in_feet(length)}` isn't"
+    expect explanation("spacing {in_feet(length)}\n{others}")
+      == if length <= 48 * 16 { "accepted" } else { refusal }
+  }
+}
+
+test "a plate lap is accepted just if it's 1' or more" {
+  others = stocked_rules.replace("plate-lap 4'", "")
+  for length in 0..=8 * foot {
+    refusal = "line 1: `plate-lap` has to be at least 1', and `{in_inches(length)}` isn't"
+    expect explanation("plate-lap {in_inches(length)}\n{others}")
+      == if length >= 12 * 16 { "accepted" } else { refusal }
   }
 }

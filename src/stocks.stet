@@ -1,16 +1,18 @@
 // The boards that a crew can buy, and its rules for cutting and joining them.
 import ./lengths { Extent, Length, foot }
 
-// Anything shorter is taken for a slip, such as the 5/8 in "92 5/8".
+// Anything less is taken for a slip, such as a space in 92-5/8 or a lap without its foot mark.
 pub const min_board_length = 3 * foot
+pub const min_plate_lap = foot
 
 pub type BoardLength = Extent where it >= min_board_length
 pub type BoardLengths = List<BoardLength> where not it.is_empty()
+pub type PlateLap = Extent where it >= min_plate_lap
 
 pub data Stock {
   boards: Map<Text, BoardLengths>,  // by lumber, in the order of the `stock` lines
   kerf: Length,                     // what a saw cut takes out of a board
-  plate_lap: Extent,
+  plate_lap: PlateLap,
 }
 
 pub fn Stock.longest_board(self, lumber: Str) -> Extent {

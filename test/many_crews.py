@@ -70,7 +70,7 @@ def stocked_crew():
         return list(dict.fromkeys(max(36, board) for board in lengths))
 
     kerf = rng.choice([0, Fraction(1, 8), inches(0, 3)])
-    crew.stock = Stock({lumber: boards() for lumber in lumbers}, kerf, length(SIXTEENTH, 50))
+    crew.stock = Stock({lumber: boards() for lumber in lumbers}, kerf, max(12, length(12, 50)))
     return crew
 
 
