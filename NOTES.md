@@ -30,7 +30,8 @@
 16. A wall gets the same marks, cut list and lumber order whether an opening is placed by its `C` or
     by the matching `L`.
 17. The measurement `C` makes no difference to how a code without one is framed.
-18. Nothing is framed or ordered under rules with a stock length under 3'.
+18. Nothing is framed or ordered under rules with a stock length under 3', a `spacing` over 4' or a
+    `plate-lap` under 1'.
 
 ## Other rules
 - In a plan and in the rules, a line ends at LF, CR LF, CR, a vertical tab, or Unicode's next line,

@@ -68,7 +68,7 @@ There are no defaults. examples/crew.rules is a sample, and isn't structural adv
 
 | Line | What it gives |
 |-|-|
-| `spacing 16` | the distance between studs' centers, laid out from the wall's left end |
+| `spacing 16` | the distance between studs' centers, laid out from the wall's left end. It's at most 4'. |
 | `lumber 2x4 thickness 1-1/2` | the lumber for everything but headers |
 | `top-plates 2` | the number of top plates |
 | `longest-wall 60'` | the length above which a wall is taken for a mistake |
@@ -76,10 +76,13 @@ There are no defaults. examples/crew.rules is a sample, and isn't structural adv
 | `header up-to 4' lumber 2x6 depth 5-1/2 plies 2 jacks 1` | the header for openings up to that width, and the jacks under each of its ends. Write a line for each size. |
 | `stock 2x4 92-5/8 8' 12' 16'` | the lengths of board that can be bought, in any order. Each is at least 3'. Write one line for each lumber. |
 | `kerf 1/8` | the width of a saw cut, which may be zero |
-| `plate-lap 4'` | the least distance from a splice to the wall's ends, and to the splices in a top plate directly beneath |
+| `plate-lap 4'` | the least distance from a splice to the wall's ends, and to the splices in a top plate directly beneath. It's at least 1'. |
 
 The last three go together. With any of them, the rules need `kerf`, `plate-lap`, and stock for each
 lumber that they name. With none, plates are never spliced and there's no order.
+
+The limits on `spacing`, `stock` and `plate-lap` catch slips such as `spacing 16'`, `92 5/8` and
+`plate-lap 4`. Rules outside them can't be used, and a value exactly at a limit is accepted.
 
 ## Splices
 A plate that's longer than its lumber's longest board is laid in pieces from the left, and the sheet

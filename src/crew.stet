@@ -211,7 +211,7 @@ fn Draft.add(edit self, line: Str) {
 
   words = line.words().list()
   match words {
-    ["spacing", length] => set_once(edit @spacing, lengths.parse_extent(length))
+    ["spacing", length] => set_once(edit @spacing, parse_spacing(length))
     ["lumber", name, "thickness", length] =>
       set_once(edit @lumber, (name, lengths.parse_extent(length)))
     ["top-plates", count] => set_once(edit @top_plates, parse_count(count))
@@ -228,7 +228,7 @@ fn Draft.add(edit self, line: Str) {
       })
     ["stock", lumber, _, ..] => @add_stock(lumber, parse_board_lengths(words[2..]))
     ["kerf", length] => set_once(edit @kerf, lengths.parse(length))
-    ["plate-lap", length] => set_once(edit @plate_lap, lengths.parse_extent(length))
+    ["plate-lap", length] => set_once(edit @plate_lap, parse_plate_lap(length))
     else => fail BadRules { explanation: "`{line.trim()}` isn't a rule" }
   }
 }
@@ -247,6 +247,16 @@ fn Draft.add_stock(edit self, lumber: Str, take boards: BoardLengths) {
   }
 
   @boards[lumber] = boards
+}
+
+fn parse_spacing(word: Str) -> Spacing {
+  Spacing.of(lengths.parse_extent(word))
+    else fail beyond_limit("`spacing` has to be at most", max_spacing, word)
+}
+
+fn parse_plate_lap(word: Str) -> PlateLap {
+  PlateLap.of(lengths.parse(word))
+    else fail beyond_limit("`plate-lap` has to be at least", stocks.min_plate_lap, word)
 }
 
 fn parse_board_lengths(words: [Str]) -> BoardLengths {

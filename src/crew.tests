@@ -110,7 +110,7 @@ test "each line about stock needs a length, and only the kerf may be zero" {
   rule = each("kerf", "plate-lap", "stock 2x4")
   expect explanation(rule) == "line 1: `{rule}` isn't a rule"
   expect explanation("{rule} 8ft").starts_with("line 1: `8ft` isn't a length")
-  expect explanation("plate-lap 0") == "line 1: `0` has to be more than zero"
+  expect explanation("plate-lap 0") == "line 1: `plate-lap` has to be at least 1', and `0` isn't"
   expect explanation("stock 2x4 8' 0")
     == "line 1: a stock length has to be at least 3', and `0` isn't"
   expect parse(stocked_rules.replace("kerf 1/8", "kerf 0")).stock?.kerf == 0
