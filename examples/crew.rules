@@ -5,6 +5,7 @@ top-plates 2
 longest-wall 60'
 lowest-wall 2'
 tallest-wall 16'
+smallest-opening 10
 
 header up-to 4' lumber 2x6  depth 5-1/2 plies 2 jacks 1
 header up-to 8' lumber 2x10 depth 9-1/4 plies 2 jacks 2

@@ -17,6 +17,7 @@ pub data Rules {
   longest_wall: Extent,
   lowest_wall: Extent?,  // These two limit a wall's height, plates included.
   tallest_wall: Extent?,
+  smallest_opening: Extent?,  // This limits both its width and its height.
   headers: List<HeaderRule>,
   stock: Stock?,  // Without it, plates are whole and no lumber is ordered.
 } where spacing >= 2 * thickness
@@ -46,6 +47,7 @@ type Draft {
   longest_wall: Extent? = none,
   lowest_wall: Extent? = none,
   tallest_wall: Extent? = none,
+  smallest_opening: Extent? = none,
   headers: List<HeaderRule> = [],
   boards: Map<Text, BoardLengths> = Map(),
   kerf: Length? = none,
@@ -63,6 +65,7 @@ pub fn parse(text: Str) -> Rules {
       longest_wall: result.longest_wall,
       lowest_wall: result.lowest_wall,
       tallest_wall: result.tallest_wall,
+      smallest_opening: result.smallest_opening,
       headers: result.headers,
       boards: result.stock?.boards else Map(),
       kerf: result.stock?.kerf,
@@ -118,6 +121,7 @@ pub fn parse(text: Str) -> Rules {
     longest_wall,
     lowest_wall: draft.lowest_wall,
     tallest_wall: draft.tallest_wall,
+    smallest_opening: draft.smallest_opening,
     headers: draft.headers,
     stock,
   }
@@ -151,6 +155,8 @@ spec fn Draft.is_read_from(self, lines: [Str]) -> Bool {
       or any line in lines { gives_length(line, "lowest-wall", @lowest_wall) })
     and (@tallest_wall is none
       or any line in lines { gives_length(line, "tallest-wall", @tallest_wall) })
+    and (@smallest_opening is none
+      or any line in lines { gives_length(line, "smallest-opening", @smallest_opening) })
     and every header in @headers {
       any line in lines { gives_header(line, header) }
     }
@@ -168,6 +174,7 @@ spec fn Draft.follows(self, line: Str) -> Bool {
     or gives_length(line, "longest-wall", @longest_wall)
     or gives_length(line, "lowest-wall", @lowest_wall)
     or gives_length(line, "tallest-wall", @tallest_wall)
+    or gives_length(line, "smallest-opening", @smallest_opening)
     or any header in @headers { gives_header(line, header) }
     or any lumber, boards in @boards { gives_stock(line, lumber, boards) }
     or gives_length(line, "kerf", @kerf)
@@ -198,6 +205,9 @@ fn Draft.add(edit self, line: Str) {
         or was.lowest_wall is none and gives_length(line, "lowest-wall", @lowest_wall))
       and (@tallest_wall == was.tallest_wall
         or was.tallest_wall is none and gives_length(line, "tallest-wall", @tallest_wall))
+      and (@smallest_opening == was.smallest_opening
+        or was.smallest_opening is none
+          and gives_length(line, "smallest-opening", @smallest_opening))
       and (every header in was.headers { @headers.has(header) })
       and (every header in @headers { was.headers.has(header) or gives_header(line, header) })
       and (every lumber, boards in was.boards { @boards.get(lumber) == boards })
@@ -218,6 +228,7 @@ fn Draft.add(edit self, line: Str) {
     ["longest-wall", length] => set_once(edit @longest_wall, lengths.parse_extent(length))
     ["lowest-wall", length] => set_once(edit @lowest_wall, lengths.parse_extent(length))
     ["tallest-wall", length] => set_once(edit @tallest_wall, lengths.parse_extent(length))
+    ["smallest-opening", length] => set_once(edit @smallest_opening, lengths.parse_extent(length))
     ["header", "up-to", widest, "lumber", lumber, "depth", depth, "plies", plies, "jacks", jacks] =>
       @add_header(HeaderRule {
         widest: lengths.parse_extent(widest),

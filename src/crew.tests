@@ -1,4 +1,4 @@
-import ./samples { any_height_rules, blanks, stocked_rules, usual_rules }
+import ./samples { any_height_rules, blanks, sample_rules, stocked_rules, usual_rules }
 
 expect parse(usual_rules) == Rules {
   spacing: 256,
@@ -8,12 +8,15 @@ expect parse(usual_rules) == Rules {
   longest_wall: 11_520,
   lowest_wall: 384,
   tallest_wall: 3072,
+  smallest_opening: none,
   headers: [
     HeaderRule { widest: 768, lumber: "2x6", depth: 88, plies: 2, jacks: 1 },
     HeaderRule { widest: 1536, lumber: "2x10", depth: 148, plies: 2, jacks: 2 },
   ],
   stock: none,
 }
+
+expect parse(sample_rules) == Rules { ..parse(stocked_rules), smallest_opening: 160 }
 
 test "a header is chosen by width, whatever the order of the lines" {
   rules = parse("{usual_rules}header up-to 2' lumber 2x4 depth 3-1/2 plies 2 jacks 1")
@@ -59,6 +62,7 @@ test "a crew's own rules aren't moved toward the usual ones" {
     longest_wall: 3840,
     lowest_wall: none,
     tallest_wall: none,
+    smallest_opening: none,
     headers: [HeaderRule { widest: 576, lumber: "LVL", depth: 116, plies: 3, jacks: 4 }],
     stock: none,
   }
@@ -70,8 +74,8 @@ test "a line is a comment just if the first thing that shows on it is a #" {
   expect parse(usual_rules.replace("2x4", "2x4#2")).lumber == "2x4#2"
 }
 
-test "a limit on height is a length above zero, and is given once" {
-  rule = each("lowest-wall", "tallest-wall")
+test "a limit on height or on openings is a length above zero, and is given once" {
+  rule = each("lowest-wall", "tallest-wall", "smallest-opening")
   expect explanation("{any_height_rules}{rule} 8'") == "accepted"
   expect explanation("{rule} 8'\n{rule} 8'") == "line 2: this rule was already given"
   expect explanation("{rule} 0") == "line 1: `0` has to be more than zero"
