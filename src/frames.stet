@@ -45,6 +45,13 @@ pub type Frame {
   // The wall's height is within the crew's limits.
   claim if @rules.lowest_wall is some(lowest) { lowest <= @elevation.height }
   claim if @rules.tallest_wall is some(tallest) { @elevation.height <= tallest }
+  // No opening is narrower or lower than the crew's smallest.
+  claim if @rules.smallest_opening is some(smallest) {
+    every opening in @elevation.openings {
+      area = opening.area
+      area.right - area.left >= smallest and area.top - area.bottom >= smallest
+    }
+  }
   // Nothing passes through an opening, apart from the bottom plate across a doorway.
   claim every piece in @pieces {
     every opening in @elevation.openings {

@@ -26,7 +26,8 @@ WALLS = 2000
 SPACING, THICKNESS = 16, Fraction(3, 2)
 HEADERS = [Header(48, "2x6", Fraction(11, 2), 2, 1), Header(96, "2x10", Fraction(37, 4), 2, 2)]
 LENGTHS = {"2x4": [Fraction(741, 8), 96, 144, 192], "2x6": [96, 144], "2x10": [96, 144]}
-CREW = Crew(SPACING, "2x4", THICKNESS, 2, 720, HEADERS, 24, 192, Stock(LENGTHS, Fraction(1, 8), 48))
+STOCK = Stock(LENGTHS, Fraction(1, 8), 48)
+CREW = Crew(SPACING, "2x4", THICKNESS, 2, 720, HEADERS, 24, 192, 10, STOCK)
 
 rng = random.Random(1)
 

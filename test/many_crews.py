@@ -50,7 +50,10 @@ def random_crew():
     lumber = rng.choice(lumbers)
     lowest = rng.choice([None, None, inches(4, 24)])
     tallest = rng.choice([None, None, inches(96, 144)])
-    return Crew(spacing, lumber, thickness, top_plates, longest_wall, headers, lowest, tallest)
+    smallest = rng.choice([None, None, inches(SIXTEENTH, 16)])
+    return Crew(
+        spacing, lumber, thickness, top_plates, longest_wall, headers, lowest, tallest, smallest
+    )
 
 
 def stocked_crew():
@@ -85,7 +88,11 @@ def write_rules(crew):
         f" depth {write_length(header.depth)} plies {header.plies} jacks {header.jacks}"
         for header in crew.headers
     ]
-    for name, limit in [("lowest-wall", crew.lowest_wall), ("tallest-wall", crew.tallest_wall)]:
+    for name, limit in [
+        ("lowest-wall", crew.lowest_wall),
+        ("tallest-wall", crew.tallest_wall),
+        ("smallest-opening", crew.smallest_opening),
+    ]:
         if limit:
             lines.append(f"{name} {write_length(limit)}")
 
@@ -103,16 +110,17 @@ def random_wall(crew):
     """Returns a wall's length, its height and its openings' Dimensions."""
     thickness, plates = crew.thickness, crew.top_plates * crew.thickness
     widths = [header.widest for header in crew.headers] or [36]
+    smallest = [crew.smallest_opening] if crew.smallest_opening else []
     holes, edge, ceiling = [], 0, thickness
     for _ in range(rng.randint(0, 3)):
-        width = near(widths + [thickness, 2 * thickness], inches(8, max(widths)))
+        width = near(widths + smallest + [thickness, 2 * thickness], inches(8, max(widths)))
         header = crew.header_for(width) or Header(width, "none", 1, 1, 1)
         reach = header.jacks * thickness
         left = edge + near([thickness, 2 * thickness], inches(8, 50)) + reach
 
         kind = rng.choice("DW")
         bottom = near([2 * thickness], rng.choice([0, inches(8, 48)])) if kind == "W" else 0
-        top = bottom + near([thickness], inches(12, 80))
+        top = bottom + near(smallest + [thickness], inches(12, 80))
         holes.append(Dimensions(kind, left, left + width, bottom, top))
         edge, ceiling = left + width + reach, max(ceiling, top + header.depth)
 
@@ -193,6 +201,12 @@ def check_crew(crew, outcomes):
                 assert rest[1] == f"NO CUT LIST: {expected}", (expected, sheet)
             else:
                 assert "in stock" not in sheet and "splice" not in sheet, (expected, sheet)
+            if "smallest opening" in expected:
+                limit = write_length(crew.smallest_opening)
+                assert rest[1] == f"NO CUT LIST: {expected} of {limit}", (expected, sheet)
+                expected = "under the smallest opening"  # These count as one outcome.
+            else:
+                assert "smallest opening" not in sheet, (expected, sheet)
             refused_lines.append(str(line))
             outcomes[expected] += 1
         else:
@@ -226,9 +240,9 @@ def check_crews(make_crew):
 
 
 # The walls have reached every outcome: a frame, a contradiction, a C on an odd width and the
-# model's nine refusals.
+# model's ten refusals.
 outcomes = check_crews(random_crew)
-assert len(outcomes) == 12 and outcomes["framed"] > CREWS * WALLS // 3, outcomes
+assert len(outcomes) == 13 and outcomes["framed"] > CREWS * WALLS // 3, outcomes
 
 # With stock, many walls are spliced, and some are refused for each plate and for long pieces.
 outcomes = check_crews(stocked_crew)

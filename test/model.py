@@ -8,6 +8,7 @@ from dataclasses import dataclass
 from fractions import Fraction
 from itertools import pairwise
 
+KINDS = {"D": "door", "W": "window"}
 LEVEL_ROLES = ("bottom plate", "top plate", "header", "sill")
 ROLES_AFTER_PLATES = ("stud", "king", "jack", "header", "sill", "cripple above", "cripple below")
 
@@ -38,6 +39,7 @@ class Crew:
     headers: list[Header]
     lowest_wall: Fraction | None
     tallest_wall: Fraction | None
+    smallest_opening: Fraction | None
     stock: Stock | None = None
 
     def header_for(self, width):
@@ -99,6 +101,10 @@ def frame(wall, holes, crew):
     need(wall.length <= crew.longest_wall, "too long")
     need(crew.lowest_wall is None or wall.height >= crew.lowest_wall, "below the lowest")
     need(crew.tallest_wall is None or wall.height <= crew.tallest_wall, "above the tallest")
+    for number, hole in enumerate(holes, 1):
+        for side in (hole.right - hole.left, hole.top - hole.bottom):
+            reason = f"{KINDS[hole.kind]} {number} is under the crew's smallest opening"
+            need(crew.smallest_opening is None or side >= crew.smallest_opening, reason)
     need(ceiling > thickness, "too low")
 
     ends, kings = [0], set()
@@ -226,9 +232,8 @@ def order(all_cuts, stock):
 
 def saw_outs(holes):
     """Returns the edges and the name of each opening that reaches the floor, from left to right."""
-    names = {"D": "door", "W": "window"}
     return sorted(
-        (hole.left, hole.right, f"{names[hole.kind]} {number}")
+        (hole.left, hole.right, f"{KINDS[hole.kind]} {number}")
         for number, hole in enumerate(holes, 1)
         if hole.kind == "D" or hole.bottom == 0
     )
