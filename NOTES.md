@@ -32,6 +32,7 @@
 17. The measurement `C` makes no difference to how a code without one is framed.
 18. Nothing is framed or ordered under rules with a stock length under 3', a `spacing` over 4' or a
     `plate-lap` under 1'.
+19. No wall is framed with an opening under the crew's `smallest-opening`.
 
 ## Other rules
 - In a plan and in the rules, a line ends at LF, CR LF, CR, a vertical tab, or Unicode's next line,
@@ -45,9 +46,9 @@
   the opening's other measurements say. It counts as a measurement that doesn't place the opening.
 - A refused wall gets one explanation, the first of these that applies: a loose line after it, a code
   that can't be read, measurements that contradict each other or don't place an opening, the old
-  reader's disagreement, `longest-wall`, `lowest-wall` or `tallest-wall`, any other fault in the
-  frame, the old writer's disagreement, a piece that's too long for the stock, and a plate that has
-  no place for a splice.
+  reader's disagreement, `longest-wall`, `lowest-wall` or `tallest-wall`, `smallest-opening`, any
+  other fault in the frame, the old writer's disagreement, a piece that's too long for the stock,
+  and a plate that has no place for a splice.
 - A fraction has to be less than 1, and the inches after feet less than 12, to catch slips like 11/2.
 - A stud that's pushed off the layout by another upright stands against it, or is left out if the
   spacing holds without it.

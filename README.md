@@ -61,7 +61,9 @@ come between them, since it may be the rest of that wall's code. A wrap is notic
 rule, so it's missed if the second line has a colon or begins with `#`.
 
 A length has no spaces, and is in inches unless it's marked as feet: `38`, `3/4`, `82-1/2"`, `16'`,
-`6'10-1/2"` or `6'-10-1/2"`.
+`6'10-1/2"` or `6'-10-1/2"`. The crew's limits can catch a missing foot mark in a wall's height or
+an opening's size. A missing foot mark in a wall's length or in a measurement may still go unnoticed:
+`A: 16x8'` is framed 16" long.
 
 ## The crew's rules
 There are no defaults. examples/crew.rules is a sample, and isn't structural advice.
@@ -73,6 +75,7 @@ There are no defaults. examples/crew.rules is a sample, and isn't structural adv
 | `top-plates 2` | the number of top plates |
 | `longest-wall 60'` | the length above which a wall is taken for a mistake |
 | `lowest-wall 2'`, `tallest-wall 16'` | the limits on a wall's height, plates included. A wall exactly at one is framed. Leave either out to have no such limit. The lowest can't be above the tallest. |
+| `smallest-opening 10` | the least width and height of an opening, to catch a size like `D3x7` that was meant in feet. An opening exactly that size is framed. Leave it out to have no such limit. |
 | `header up-to 4' lumber 2x6 depth 5-1/2 plies 2 jacks 1` | the header for openings up to that width, and the jacks under each of its ends. Write a line for each size. |
 | `stock 2x4 92-5/8 8' 12' 16'` | the lengths of board that can be bought, in any order. Each is at least 3'. Write one line for each lumber. |
 | `kerf 1/8` | the width of a saw cut, which may be zero |
@@ -135,6 +138,7 @@ wall's frame depends only on its size, its placed openings and the rules.
   true of it. So a wall whose measurements contradict each other is never framed.
 - Its height is within the crew's `lowest-wall` and `tallest-wall`, where the rules give them. That
   its length is within `longest-wall` is only tested.
+- No opening is narrower or lower than the crew's `smallest-opening`, if the rules give one.
 - No stud or other piece passes through an opening. The one exception is the bottom plate, which
   runs across an opening that reaches the floor, and is sawn out once the wall stands.
 - At every height, no gap outside an opening is wider than the spacing less one stud's thickness.

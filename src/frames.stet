@@ -151,6 +151,7 @@ pub type Problem =
   | wall_too_long
   | below_lowest_wall(limit: Int)
   | above_tallest_wall(limit: Int)
+  | under_smallest_opening(index: Int, limit: Int)
   | wall_too_short
   | wall_too_low
   | no_header(index: Int)
@@ -177,6 +178,14 @@ pub fn frame(elevation: Elevation, rules: Rules) -> Frame {
 
   if rules.tallest_wall is some(limit) and elevation.height > limit {
     fail Problem.above_tallest_wall(limit)
+  }
+
+  if rules.smallest_opening is some(limit) {
+    for index, opening in elevation.openings {
+      if min(opening.area.width(), opening.area.height()) < limit {
+        fail Problem.under_smallest_opening(index, limit)
+      }
+    }
   }
 
   // This is the space between the plates.
@@ -648,6 +657,8 @@ pub fn Problem.explanation(self, wall: Wall, rules: Rules) -> Text {
     :wall_too_long => "the crew's longest wall is {in_feet(rules.longest_wall)}"
     :below_lowest_wall(limit) => "the crew's lowest wall is {in_feet(limit)}"
     :above_tallest_wall(limit) => "the crew's tallest wall is {in_feet(limit)}"
+    :under_smallest_opening(index, limit) =>
+      "{wall.opening_name(index)} is under the crew's smallest opening of {in_feet(limit)}"
     :wall_too_short => "the wall is too short for a stud at each end"
     :wall_too_low => "the wall is too low for studs between its plates"
     :no_header(index) => "the crew's rules have no header as wide as {wall.opening_name(index)}"

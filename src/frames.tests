@@ -85,6 +85,14 @@ test "each limit on height holds without the other" {
   expect explanation("16'x97'", only_tallest) == `the crew's tallest wall is 2'6"`
 }
 
+test "an opening may be as narrow and as low as the crew's smallest, but no less" {
+  rules = "{usual_rules}smallest-opening 14-1/2"
+  (kind, sill, name) = each(("D", "", "door"), ("W", "S40", "window"))
+  expect explanation("96x96 | {kind}14-1/2x14-1/2 {sill} L9", rules) == "framed"
+  expect explanation("96x96 | {kind}{each("14-7/16x30", "30x14-7/16")} {sill} L9", rules)
+    == "{name} 1 is under the crew's smallest opening of 1'2-1/2\""
+}
+
 test "a piece may be as long as its lumber's longest board, but no longer" {
   rules = stocked_rules.replace("2x10 8' 12'", "2x10 8' 6'").replace("12' 16'", "12'")
   expect explanation("12'x148-1/2 | D90x80 L24", rules) == "framed"

@@ -1,7 +1,7 @@
 // These tests call the real Python, apart from the answers that they set themselves.
 import glue
 import ./areas { Area }
-import ./samples { Sketch, stocked_rules, usual_rules }
+import ./samples { Sketch, any_height_rules, sample_rules, stocked_rules, usual_rules }
 
 // Returns the rewritten code, or the explanation.
 fn outcome(code: Str, rules_text: Str = usual_rules) -> Text {
@@ -180,5 +180,19 @@ test "a wall's height is explained after contradictions and its length, and befo
   expect outcome("A: 2x{height}") == "the crew's {limit}"
   for opening in ["D97x9 L9", "D30x9 L1", "D30x1 L9", "W30x9 S2 L9", "D30x{height} L9"] {
     expect outcome("A: 200x{height} | {opening}") == "the crew's {limit}"
+  }
+}
+
+test "a small opening is explained straight after the wall's height" {
+  expect outcome("A: 96x96 | D3x7 L10 R10", sample_rules).starts_with("the measurements of door 1")
+  expect outcome("A: 61'x96 | D3x7 L10", sample_rules) == "the crew's longest wall is 60'"
+  expect outcome("A: 96x23 | D3x7 L10", sample_rules) == "the crew's lowest wall is 2'"
+  expect outcome("A: 96x17' | D3x7 L10", sample_rules) == "the crew's tallest wall is 16'"
+
+  rules = "{any_height_rules}smallest-opening 10"
+  refusal = `is under the crew's smallest opening of 10"`
+  expect outcome("A: 96x4 | D3x1 L10", rules) == "door 1 {refusal}"
+  for faulty in ["D97x80 L9", "D30x80 L1", "W30x40 S2 L9", "D30x96 L9"] {
+    expect outcome("A: 200x96 | {faulty} | D3x7 R9", rules) == "door 2 {refusal}"
   }
 }

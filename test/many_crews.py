@@ -240,9 +240,9 @@ def check_crews(make_crew):
 
 
 # The walls have reached every outcome: a frame, a contradiction, a C on an odd width and the
-# model's ten refusals.
+# model's eleven refusals.
 outcomes = check_crews(random_crew)
-assert len(outcomes) == 13 and outcomes["framed"] > CREWS * WALLS // 3, outcomes
+assert len(outcomes) == 14 and outcomes["framed"] > CREWS * WALLS // 3, outcomes
 
 # With stock, many walls are spliced, and some are refused for each plate and for long pieces.
 outcomes = check_crews(stocked_crew)

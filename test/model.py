@@ -98,6 +98,7 @@ def frame(wall, holes, crew):
 
     thickness = crew.thickness
     ceiling = wall.height - crew.top_plates * thickness
+    need(all(hole.top <= wall.height for hole in holes), "past the top")
     need(wall.length <= crew.longest_wall, "too long")
     need(crew.lowest_wall is None or wall.height >= crew.lowest_wall, "below the lowest")
     need(crew.tallest_wall is None or wall.height <= crew.tallest_wall, "above the tallest")
