@@ -1686,3 +1686,37 @@ test "an opening at the crew's smallest is framed, and the leftmost under it is 
       == CommandResult { exit_code: 1, stdout, stderr }
   })
 }
+
+test "a wall that's hidden in a comment gets a warning, even if its code has a slip"
+    with scenarios {
+  with_tool(() => {
+    input = """
+      A: 2'x8'
+      #2 bedroom: 8'x8' | D30x80 l10
+      # studs: 2x4 precut
+      # checked by: SamB: 12'x8'
+      # was 8'x8' | note: ask
+      # note: page 1\u{c}C: 12'x8' | D30x80 L10
+      # revised: 10:30
+
+      """
+    stdout = """
+      == Line 1 ==
+      A: 2'x8'
+
+      Tape marks: hook the left end, and stand each piece to the right of its mark
+        0"       0"         stud
+        15-1/4"  1'3-1/4"   stud
+        22-1/2"  1'10-1/2"  stud
+
+      Cut list
+        1  2x4  24"      2'        bottom plate
+        2  2x4  24"      2'        top plate
+        3  2x4  91-1/2"  7'7-1/2"  stud
+
+      """
+    stderr =
+      "wallcode: skipped what looks like the walls on lines 2, 4, 6, since # begins a comment\n"
+    expect run_command("--rules rules", input: input) == CommandResult { stdout, stderr }
+  })
+}
