@@ -95,3 +95,10 @@ fn parse_measurements(words: [Str]) -> Map<u8, Length> {
 
   by_letter
 }
+
+// The text after one of the line's colons, up to the next | or the end, reads as a wall's size.
+pub spec fn has_size_after_colon(line: Str) -> Bool {
+  any at in 0..line.size {
+    line[at] == ':' and parse_size(line[at + 1..].cut('|').0.trim()) returns _
+  }
+}

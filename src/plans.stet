@@ -10,7 +10,7 @@ pub data Report {
   text: Text = "",
   framed: Int = 0,
   refused_lines: List<Int> = [],
-  skipped_lines: List<Int> = [],  // comments that could be read as walls
+  skipped_lines: List<Int> = [],  // comments that may hide walls
 }
 
 pub fn report(plan: Str, rules: Rules) -> Report {
@@ -36,6 +36,11 @@ pub fn report(plan: Str, rules: Rules) -> Report {
   // comment that could be read as a wall is listed as skipped.
   claim every index in 0..plan.lines().size { is_accounted_for(plan.lines(), index, result) }
 
+  // The lines listed as skipped are exactly the comments that have a wall's size after a colon.
+  claim every number: Int {
+    result.skipped_lines.has(number) == may_hide_wall(plan.lines(), number - 1)
+  }
+
   // The total has the boards of the framed walls, and nothing of the refused ones.
   claim before Report.add_total(_, listed) {
     every cut: Cut { listed.quantity(cut) == boards_so_far(cut) }
@@ -54,6 +59,10 @@ pub fn report(plan: Str, rules: Rules) -> Report {
   lines = plan.lines()
   for index, line in lines {
     invariant every i in 0..index { is_accounted_for(lines, i, so_far) }
+    invariant every number: Int {
+      so_far.skipped_lines.has(number) == (number <= index and may_hide_wall(lines, number - 1))
+    }
+
     invariant walls.work_out.calls.size == count_whole_codes(lines, index)
     invariant so_far.framed + so_far.refused_lines.size
       == lines[..index].count(done => not is_blank_or_comment(done))
@@ -141,6 +150,12 @@ spec fn is_whole_code(lines: [Str], index: Int) -> Bool {
 
 spec fn count_whole_codes(lines: [Str], end: Int) -> Int {
   range_list(0, end).count(index => is_whole_code(lines, index))
+}
+
+spec fn may_hide_wall(lines: [Str], index: Int) -> Bool {
+  lines.get(index) is some(line)
+    and is_blank_or_comment(line)
+    and codes.has_size_after_colon(line.trim())
 }
 
 spec fn is_accounted_for(lines: [Str], index: Int, done: Report) -> Bool {

@@ -11,6 +11,19 @@ test "a line is a comment just if the first thing that shows on it is a #" {
   expect report_on("A: 3x96\n{indent}B: 3x96 # porch").refused_lines == [2]
 }
 
+test "a comment is listed as skipped just if it has a size between a colon and a | or its end" {
+  alone = report_on("A: 3x96")
+  start = each("#:", "#2 bedroom: ", "# at 10:30 B:\t", "# a | b: ", "# a: b | c::")
+  end = each("", " ", "|", " | D30x80 l10", "| note: ask")
+  for size in ["3x96", `8'x8'-1-1/8"`, "1/16x900'"] {
+    expect report_on("A: 3x96\n{start}{size}{end}") == Report { ..alone, skipped_lines: [2] }
+  }
+
+  for other in ["", "8'", "0x96", "3 x 96", "3x96x2", "2x4 precut", "was 3x96", "3x96:", "|3x96"] {
+    expect report_on("A: 3x96\n{start}{other}{end}") == alone
+  }
+}
+
 test "a refused code is shown with its tabs" {
   code = "B:\t96x96\t|\tD30x80\tL10\tR55"
   expect report_on(code).text.lines()[1] == code
