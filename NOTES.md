@@ -18,7 +18,8 @@
 7. A wall is framed by the rules in the crew's file, with none changed or made up. Its plates, and
    each opening's kings, jacks, header and sill, are all there, in the crew's lumber.
 8. No two pieces overlap.
-9. No wall of a plan is left out without a word, and none that's commented out is framed.
+9. No wall of a plan is left out without a word, and none that's commented out is framed. A
+   comment is taken to hide a wall exactly if it has a wall's size after a colon, as README.md says.
 10. A wall that's followed by a loose line gets no cut list, and adds nothing to the total. A loose
     line has no colon, and is neither blank nor a comment.
 11. No wall is framed whose height is outside the crew's limits.

@@ -31,8 +31,7 @@ with 141.
 
 ## Wall codes
 A plan has one wall on each line. There and in the rules, lines that begin with `#` are comments.
-So a wall's name can't begin with one. A comment that could be read as a wall, such as
-`#2 bedroom: 8'x8'`, gets a warning on standard error, which doesn't change the exit code.
+So a wall's name can't begin with one.
 
     Front: 16'x97-1/8 | D38x82-1/2 L24 | W36x48 S34-1/2 P4' R46
 
@@ -59,6 +58,12 @@ A code must fit on one line, and lines are never joined. A line is *loose* if it
 neither blank nor a comment. It's refused, and so is the wall before it, even if blanks or comments
 come between them, since it may be the rest of that wall's code. A wrap is noticed only by this
 rule, so it's missed if the second line has a colon or begins with `#`.
+
+A comment may hide a wall, as in `#2 bedroom: 8'x8'`, or in `# checked by: SamB: 12'x8'`, where two
+plans were joined. So a plan's comment gets a warning on standard error if the text after any of its
+colons, up to the next `|` or the line's end, reads as a wall's size. It's still a comment, and
+doesn't change the exit code. A hidden wall is noticed only by this rule, so one with a slip in its
+own size is missed.
 
 A length has no spaces, and is in inches unless it's marked as feet: `38`, `3/4`, `82-1/2"`, `16'`,
 `6'10-1/2"` or `6'-10-1/2"`. The crew's limits can catch a missing foot mark in a wall's height or
@@ -124,8 +129,9 @@ up, and the same rules are used for every wall. If they give any stock, they giv
 lumber that they name.
 
 **Each line of a plan** is either framed or refused, unless it's blank or a comment. A wall that's
-followed by a loose line is refused. A comment is never framed, and if it could be read as a wall,
-it's listed as skipped. A comment here has only blanks before its `#`, and some unseen characters,
+followed by a loose line is refused. A comment is never framed. The lines listed as skipped are
+exactly the comments with a wall's size after a colon, which include any that could be read as a wall.
+A comment here has only blanks before its `#`, and some unseen characters,
 such as direction marks and soft hyphens, don't count as blanks.
 
 **Placing the openings** succeeds whenever each chain has an `L`, a `C` or an `R`, and all the

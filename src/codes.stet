@@ -41,6 +41,8 @@ fn parse_wall(code: Str) -> Wall {
 }
 
 fn parse_size(word: Str) -> (Extent, Extent) {
+  claim if succeeds { not word.has(':') }
+
   (across, some(up)) = word.cut('x')
     else fail BadCode { explanation: "`{word}` isn't a size, such as 38x82-1/2" }
 
@@ -94,6 +96,29 @@ fn parse_measurements(words: [Str]) -> Map<u8, Length> {
   }
 
   by_letter
+}
+
+// Whether a comment may have a wall in it, even one whose name or openings can't be read.
+pub fn mentions_wall(line: Str) -> Bool {
+  claim result == has_size_after_colon(line)
+  claim if parse(line) returns _ { result }
+
+  for at, byte in line.bytes {
+    if byte == ':' and starts_with_size(line[at + 1..]) { return true }
+  }
+
+  false
+}
+
+fn starts_with_size(text: Str) -> Bool {
+  claim result == (parse_size(text.cut('|').0.trim()) returns _)
+
+  // A size has no colon, and looking past each one could take quadratic time.
+  (field, after_colon) = text.cut(':')
+  (size, after_bar) = field.cut('|')
+  if after_colon is not none and after_bar is none { return false }
+  _ = parse_size(size.trim()) catch _ { return false }
+  true
 }
 
 // The text after one of the line's colons, up to the next | or the end, reads as a wall's size.

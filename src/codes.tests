@@ -58,3 +58,7 @@ test "a bad C is explained as a bad L is" {
   expect explanation("A: 8'x8' | D3x4 {word.replace("L", "C")}")
     == as_left.replace("`L", "`C").replace("second L", "second C")
 }
+
+test "a size is found quickly after millions of colons" {
+  expect mentions_wall("#" + ":".repeat(3_000_000) + "3x96")
+}

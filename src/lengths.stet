@@ -25,6 +25,8 @@ pub fn BadLength.explanation(self) -> Text { "`{@word}` {@fault.explanation}" }
 
 // Reads feet, inches or both, as in 8', 97-1/8, 1/2" or 8'-1-1/8".
 pub fn parse(word: Str) -> Length {
+  claim if succeeds { not word.has(':') }
+
   sixteenths = parse_feet_and_inches(word) catch fault { fail BadLength { word, fault } }
   Length.of(sixteenths) else fail BadLength { word, fault: :too_long }
 }

@@ -64,13 +64,14 @@ pub fn report(plan: Str, rules: Rules) -> Report {
     }
 
     invariant walls.work_out.calls.size == count_whole_codes(lines, index)
+    invariant so_far.framed == walls.work_out.calls.count(call => call.result is not none)
     invariant so_far.framed + so_far.refused_lines.size
       == lines[..index].count(done => not is_blank_or_comment(done))
 
     code = line.trim()
     if not holds_code(line) {
-      // The old tools have no comments, and allow a name such as "#2 bedroom".
-      if reads_as_wall(code) { so_far.skipped_lines.push(index + 1) }
+      // The old tools allow a name such as "#2 bedroom", and joining plans can join two lines.
+      if codes.mentions_wall(code) { so_far.skipped_lines.push(index + 1) }
       continue
     }
 
@@ -124,11 +125,6 @@ fn find_rest_of_code(lines: [Str], index: Int) -> Int? {
 fn holds_code(line: Str) -> Bool {
   (before_hash, _) = line.trim().cut('#')
   not before_hash.is_blank()
-}
-
-fn reads_as_wall(line: Str) -> Bool {
-  _ = codes.parse(line) catch _ { return false }
-  true
 }
 
 spec fn is_blank_or_comment(line: Str) -> Bool { line.trim().cut('#').0.is_blank() }
