@@ -1720,3 +1720,49 @@ test "a wall that's hidden in a comment gets a warning, even if its code has a s
     expect run_command("--rules rules", input: input) == CommandResult { stdout, stderr }
   })
 }
+
+test "unseen marks don't stop a line from being blank or a comment" with scenarios {
+  with_tool(() => {
+    input = """
+      A: 8'x8'
+      \u{200e}# Old: 8'x8'
+      \u{200f}
+       \u{ad}\u{2066} # a plain note
+      \u{fe0f}\u{3164}\u{1b}# Older: 9'x8'
+
+      """
+    stdout = """
+      == Line 1 ==
+      A: 8'x8'
+
+      Tape marks: hook the left end, and stand each piece to the right of its mark
+        0"       0"         stud
+        15-1/4"  1'3-1/4"   stud
+        31-1/4"  2'7-1/4"   stud
+        47-1/4"  3'11-1/4"  stud
+        63-1/4"  5'3-1/4"   stud
+        79-1/4"  6'7-1/4"   stud
+        94-1/2"  7'10-1/2"  stud
+
+      Cut list
+        1  2x4  96"      8'        bottom plate
+        2  2x4  96"      8'        top plate
+        7  2x4  91-1/2"  7'7-1/2"  stud
+
+      == Lumber order ==
+      Boards to buy
+        3  2x4  192"     16'
+        3  2x4  96"      8'
+        1  2x4  92-5/8"  7'8-5/8"
+
+      Cut from each board
+        3  2x4  16'       2 at 91-1/2"
+        3  2x4  8'        1 at 96"
+        1  2x4  7'8-5/8"  1 at 91-1/2"
+
+      """
+    write_file("rules", "\u{200e}# Pasted rules\n\u{ad}\n{stocked_rules}")
+    stderr = "wallcode: skipped what looks like the walls on lines 2, 5, since # begins a comment\n"
+    expect run_command("--rules rules", input: input) == CommandResult { stdout, stderr }
+  })
+}
