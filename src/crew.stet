@@ -1,4 +1,5 @@
 // The crew's framing rules, and the file that they're written in.
+import ./comments { is_blank_or_comment }
 import ./lengths { Extent, Length, foot, in_feet, in_inches }
 import ./rule_lines { gives_header, gives_length, gives_lumber, gives_stock, gives_top_plates }
 import ./stocks { BoardLength, BoardLengths, PlateLap, Stock }
@@ -145,7 +146,7 @@ fn Draft.check_stocked(self, lumber: Str) {
 
 // Each line is blank, is a comment or gives one of these rules, and each rule has such a line.
 spec fn Draft.is_read_from(self, lines: [Str]) -> Bool {
-  (every line in lines { line.cut('#').0.is_blank() or @follows(line) })
+  (every line in lines { is_blank_or_comment(line) or @follows(line) })
     and (@spacing is none or any line in lines { gives_length(line, "spacing", @spacing) })
     and (@lumber is none or any line in lines { gives_lumber(line, @lumber) })
     and (@top_plates is none or any line in lines { gives_top_plates(line, @top_plates) })

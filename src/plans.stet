@@ -1,5 +1,6 @@
 // Works through a house's plan, which has a wall's code on each line.
 import ./codes
+import ./comments { is_blank_or_comment }
 import ./crew { Rules }
 import ./cuts { Cut, CutList, boards_like }
 import ./orders { Batch }
@@ -126,8 +127,6 @@ fn holds_code(line: Str) -> Bool {
   (before_hash, _) = line.trim().cut('#')
   not before_hash.is_blank()
 }
-
-spec fn is_blank_or_comment(line: Str) -> Bool { line.trim().cut('#').0.is_blank() }
 
 spec fn is_loose(line: Str) -> Bool { not is_blank_or_comment(line) and not line.has(':') }
 

@@ -1,5 +1,6 @@
 // Generated walls for the other tests. The openings are placed first and measured afterward, so
 // the right answer is known without any of the program's code.
+import unicode
 import ./areas { Area }
 import ./elevations { RoughOpening }
 
@@ -17,10 +18,10 @@ pub const blanks: List<Text> = all_blanks()
 
 fn all_blanks() -> List<Text> {
   var found = List<Text>()
-  for code in 0..=0xffff {
-    if Char.of(u32(code)) is some(char) and char != '\n' and "{char}".is_blank() {
-      found.push("{char}")
-    }
+  for code in 0..=0x10ffff {
+    char = Char.of(u32(code)) else continue
+    is_unseen = code < 32 or 127 <= code < 160 or unicode.is_default_ignorable(char)
+    if char != '\n' and (is_unseen or "{char}".is_blank()) { found.push("{char}") }
   }
 
   found
