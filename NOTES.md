@@ -34,11 +34,13 @@
 18. Nothing is framed or ordered under rules with a stock length under 3', a `spacing` over 4' or a
     `plate-lap` under 1'.
 19. No wall is framed with an opening under the crew's `smallest-opening`.
+20. A line with only blanks and unseen characters before its `#` is never framed. Those are control
+    characters and Unicode's default ignorable code points.
 
 ## Other rules
 - In a plan and in the rules, a line ends at LF, CR LF, CR, a vertical tab, or Unicode's next line,
   line separator or paragraph separator.
-- Blanks of any kind may come before a comment's `#`. A `#` later in a line is ordinary text.
+- A `#` that comes after anything but blanks and unseen characters is ordinary text.
 - Doors and windows are numbered together, so "window 2" is a wall's second opening.
 - Openings that overlap, are listed out of order or run past the wall are contradictions too.
 - A disagreement names the first of `L`, `C`, `P` and `R` that places the opening, and the first

@@ -31,7 +31,9 @@ with 141.
 
 ## Wall codes
 A plan has one wall on each line. There and in the rules, lines that begin with `#` are comments.
-So a wall's name can't begin with one.
+So a wall's name can't begin with one. Blanks of any kind may come before the `#`. In telling
+comments and blank lines, and nowhere else, unseen characters count as blanks too. Those are control
+characters and Unicode's default ignorable code points, such as direction marks and soft hyphens.
 
     Front: 16'x97-1/8 | D38x82-1/2 L24 | W36x48 S34-1/2 P4' R46
 
@@ -129,10 +131,9 @@ up, and the same rules are used for every wall. If they give any stock, they giv
 lumber that they name.
 
 **Each line of a plan** is either framed or refused, unless it's blank or a comment. A wall that's
-followed by a loose line is refused. A comment is never framed. The lines listed as skipped are
-exactly the comments with a wall's size after a colon, which include any that could be read as a wall.
-A comment here has only blanks before its `#`, and some unseen characters,
-such as direction marks and soft hyphens, don't count as blanks.
+followed by a loose line is refused. A comment is never framed, whatever blanks and unseen characters
+come before its `#`. The lines listed as skipped are exactly the comments with a wall's size after a
+colon, as above. They include any comment that could be read as a whole wall.
 
 **Placing the openings** succeeds whenever each chain has an `L`, a `C` or an `R`, and all the
 measurements can be true in whole sixteenths, with the openings in order and inside the wall.

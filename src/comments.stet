@@ -1,4 +1,18 @@
 // Tells blank lines and comments from the other lines, in a plan and in the rules alike.
+import unicode
+
+pub fn has_content(line: Str) -> Bool {
+  claim result == not is_blank_or_comment(line)
+
+  (before_hash, _) = line.cut('#')
+  not before_hash.char_list().all(is_unseen)
+}
+
+fn is_unseen(char: Char) -> Bool {
+  char.is_space()
+    or char is '\x00'..='\x1f' | '\x7f'..='\u{9f}'
+    or unicode.is_default_ignorable(char)
+}
 
 // Nothing shows on the line before its first #, or before its end if it has none.
 pub spec fn is_blank_or_comment(line: Str) -> Bool {

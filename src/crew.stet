@@ -1,5 +1,5 @@
 // The crew's framing rules, and the file that they're written in.
-import ./comments { is_blank_or_comment }
+import ./comments { has_content, is_blank_or_comment }
 import ./lengths { Extent, Length, foot, in_feet, in_inches }
 import ./rule_lines { gives_header, gives_length, gives_lumber, gives_stock, gives_top_plates }
 import ./stocks { BoardLength, BoardLengths, PlateLap, Stock }
@@ -85,8 +85,7 @@ pub fn parse(text: Str) -> Rules {
   for index, line in lines {
     invariant draft.is_read_from(lines[..index])
 
-    (before_hash, _) = line.cut('#')
-    if before_hash.is_blank() { continue }
+    if not has_content(line) { continue }
     draft.add(line) catch failure {
       reason = match failure {
         lengths.BadLength(bad) => bad.explanation()

@@ -1,6 +1,6 @@
 // Works through a house's plan, which has a wall's code on each line.
 import ./codes
-import ./comments { is_blank_or_comment }
+import ./comments { has_content, is_blank_or_comment }
 import ./crew { Rules }
 import ./cuts { Cut, CutList, boards_like }
 import ./orders { Batch }
@@ -70,7 +70,7 @@ pub fn report(plan: Str, rules: Rules) -> Report {
       == lines[..index].count(done => not is_blank_or_comment(done))
 
     code = line.trim()
-    if not holds_code(line) {
+    if not has_content(line) {
       // The old tools allow a name such as "#2 bedroom", and joining plans can join two lines.
       if codes.mentions_wall(code) { so_far.skipped_lines.push(index + 1) }
       continue
@@ -114,18 +114,12 @@ fn find_rest_of_code(lines: [Str], index: Int) -> Int? {
   for next in index + 1..lines.size {
     invariant every i in index + 1..next { is_blank_or_comment(lines[i]) }
 
-    if holds_code(lines[next]) {
+    if has_content(lines[next]) {
       return if lines[next].has(':') { none } else { next }
     }
   }
 
   none
-}
-
-// The line is neither blank nor a comment.
-fn holds_code(line: Str) -> Bool {
-  (before_hash, _) = line.trim().cut('#')
-  not before_hash.is_blank()
 }
 
 spec fn is_loose(line: Str) -> Bool { not is_blank_or_comment(line) and not line.has(':') }

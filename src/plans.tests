@@ -11,6 +11,9 @@ test "a line is a comment just if the first thing that shows on it is a #" {
   expect report_on("A: 3x96\n{indent}B: 3x96 # porch").refused_lines == [2]
 }
 
+// Unseen marks count as blanks only in telling comments and blank lines, so this wall has a name.
+expect report_on("\u{200e}: 3x96").framed == 1
+
 test "a comment is listed as skipped just if it has a size between a colon and a | or its end" {
   alone = report_on("A: 3x96")
   start = each("#:", "#2 bedroom: ", "# at 10:30 B:\t", "# a | b: ", "# a: b | c::")
