@@ -1,10 +1,7 @@
 # Notes
 
 ## Open questions
-- Should an opening that's an odd number of sixteenths wide be able to have a `C`? The ticket lets
-  any opening have one, but `D30-1/16x80 C4'` has its left edge at 32-31/32", which rule 3 forbids.
-  The rule is kept, so the wall is refused. To allow it, the owner would have to say which way to
-  round, and relax rules 3 and 4.
+None.
 
 ## Rules that must always hold
 1. No stud passes through a door or a window.

@@ -128,7 +128,8 @@ the positions and counts that are to be printed. The reading and the printing ar
 
 **The crew's rules** are just what the lines of their file say. None is changed, left out or made
 up, and the same rules are used for every wall. If they give any stock, they give some for each
-lumber that they name.
+lumber that they name. Nothing is framed or ordered with a `spacing` over 4', a stock length under
+3' or a `plate-lap` under 1', since the rules' types can't hold one.
 
 **Each line of a plan** is either framed or refused, unless it's blank or a comment. A wall that's
 followed by a loose line is refused. A comment is never framed, whatever blanks and unseen characters
