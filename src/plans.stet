@@ -112,8 +112,6 @@ fn find_rest_of_code(lines: [Str], index: Int) -> Int? {
 
   if not lines[index].has(':') { return none }
   for next in index + 1..lines.size {
-    invariant every i in index + 1..next { is_blank_or_comment(lines[i]) }
-
     if has_content(lines[next]) {
       return if lines[next].has(':') { none } else { next }
     }

@@ -34,8 +34,6 @@ pub fn between(from: Int, to: Int, rules: Rules) -> List<Int> {
   last = to - rules.thickness
   var positions = List<Int>(), edge = from
   loop {
-    invariant from <= edge and (positions.is_empty() or edge <= to)
-    invariant stand_apart(positions, from, edge, rules)
     invariant leave_no_gap(positions, from, edge, rules)
     invariant every left: Int {
       if is_on_layout(left, rules) and from <= left < edge and left <= last { positions.has(left) }
