@@ -1,6 +1,9 @@
-import ./samples { any_height_rules, blanks, sample_rules, stocked_rules, usual_rules }
+import ./sample_rules {
+  amended, basic_rules, basic_with_stock, commented_out, example_file, height_limits,
+}
+import ./samples { blanks }
 
-expect parse(usual_rules) == Rules {
+expect parse(basic_rules + height_limits) == Rules {
   spacing: 256,
   lumber: "2x4",
   thickness: 24,
@@ -16,10 +19,11 @@ expect parse(usual_rules) == Rules {
   stock: none,
 }
 
-expect parse(sample_rules) == Rules { ..parse(stocked_rules), smallest_opening: 160 }
+expect parse(example_file)
+  == Rules { ..parse(basic_with_stock + height_limits), smallest_opening: 160 }
 
 test "a header is chosen by width, whatever the order of the lines" {
-  rules = parse("{usual_rules}header up-to 2' lumber 2x4 depth 3-1/2 plies 2 jacks 1")
+  rules = parse("{basic_rules}header up-to 2' lumber 2x4 depth 3-1/2 plies 2 jacks 1")
   expect [384, 385, 768, 769, 1537].map(width => rules.header_for(width)?.depth else 0)
     == [56, 88, 88, 148, 0]
 }
@@ -35,15 +39,16 @@ test "bad rules are explained" {
   expect explanation("spacing 0") == "line 1: `0` has to be more than zero"
   expect explanation("spacing 16\nspacing 24") == "line 2: this rule was already given"
   expect explanation("top-plates 0") == "line 1: `0` isn't a count from 1 to 255"
-  expect explanation(usual_rules.replace("8'", "48")) == `line 10: there's already a header for 48"`
-  expect explanation(usual_rules.replace("spacing 16", "spacing 3")) == "accepted"
-  expect explanation(usual_rules.replace("spacing 16", "spacing 2-15/16"))
+  expect explanation("{basic_rules}header up-to 48 lumber LVL depth 9 plies 1 jacks 2")
+    == `line 7: there's already a header for 48"`
+  expect explanation(amended(basic_rules, ["spacing 3"])) == "accepted"
+  expect explanation(amended(basic_rules, ["spacing 2-15/16"]))
     == "the spacing has to be at least twice the lumber's thickness"
 }
 
 test "no rule has a default" {
   line = each("spacing 16", "lumber 2x4 thickness 1-1/2", "top-plates 2", "longest-wall 60'")
-  expect explanation(usual_rules.replace(line, "# {line}")) == "a line like `{line}` is missing"
+  expect explanation(commented_out(basic_rules, line)) == "a line like `{line}` is missing"
 }
 
 test "a crew's own rules aren't moved toward the usual ones" {
@@ -70,13 +75,13 @@ test "a crew's own rules aren't moved toward the usual ones" {
 
 test "a line is a comment just if the first thing that shows on it is a #" {
   indent = each(blanks).repeat(each(1, 2))
-  expect parse("{usual_rules}{indent}# spacing 24\n{indent}") == parse(usual_rules)
-  expect parse(usual_rules.replace("2x4", "2x4#2")).lumber == "2x4#2"
+  expect parse("{basic_rules}{indent}# spacing 24\n{indent}") == parse(basic_rules)
+  expect parse(amended(basic_rules, ["lumber 2x4#2 thickness 1-1/2"])).lumber == "2x4#2"
 }
 
 test "a limit on height or on openings is a length above zero, and is given once" {
   rule = each("lowest-wall", "tallest-wall", "smallest-opening")
-  expect explanation("{any_height_rules}{rule} 8'") == "accepted"
+  expect explanation("{basic_rules}{rule} 8'") == "accepted"
   expect explanation("{rule} 8'\n{rule} 8'") == "line 2: this rule was already given"
   expect explanation("{rule} 0") == "line 1: `0` has to be more than zero"
   expect explanation("{rule} 8ft").starts_with("line 1: `8ft` isn't a length")
@@ -84,13 +89,13 @@ test "a limit on height or on openings is a length above zero, and is given once
 }
 
 test "the lowest wall may equal the tallest, but not be above it" {
-  expect explanation("{any_height_rules}lowest-wall 96\ntallest-wall 8'") == "accepted"
-  expect explanation("{any_height_rules}lowest-wall 96-1/16\ntallest-wall 8'")
+  expect explanation("{basic_rules}lowest-wall 96\ntallest-wall 8'") == "accepted"
+  expect explanation("{basic_rules}lowest-wall 96-1/16\ntallest-wall 8'")
     == "`lowest-wall` can't be above `tallest-wall`"
 }
 
 test "the sample stock is read as it's written" {
-  stock = parse(stocked_rules).stock else panic("the sample has stock")
+  stock = parse(example_file).stock else panic("the sample has stock")
   expect stock.boards.keys() == ["2x4", "2x6", "2x10"]
   expect stock.boards.values() == [[1482, 1536, 2304, 3072], [1536, 2304], [1536, 2304]]
   expect stock.kerf == 2 and stock.plate_lap == 768
@@ -98,8 +103,8 @@ test "the sample stock is read as it's written" {
 
 test "any line about stock calls for all of them" {
   rule = each("kerf", "plate-lap", "stock 2x4", "stock 2x6", "stock 2x10")
-  expect explanation(stocked_rules.replace(rule, "# {rule}")).starts_with("a line like `{rule} ")
-  expect explanation("{usual_rules}{rule} 3'").ends_with("is missing")
+  expect explanation(commented_out(basic_with_stock, rule)).starts_with("a line like `{rule} ")
+  expect explanation("{basic_rules}{rule} 3'").ends_with("is missing")
 }
 
 test "nothing about stock may be repeated" {
@@ -117,15 +122,15 @@ test "each line about stock needs a length, and only the kerf may be zero" {
   expect explanation("plate-lap 0") == "line 1: `plate-lap` has to be at least 1', and `0` isn't"
   expect explanation("stock 2x4 8' 0")
     == "line 1: a stock length has to be at least 3', and `0` isn't"
-  expect parse(stocked_rules.replace("kerf 1/8", "kerf 0")).stock?.kerf == 0
+  expect parse(amended(basic_with_stock, ["kerf 0"])).stock?.kerf == 0
 }
 
 // Stock of other lumber is allowed.
-expect explanation("{stocked_rules}stock 4x4 8'") == "accepted"
+expect explanation("{basic_with_stock}stock 4x4 8'") == "accepted"
 
 test "stock of any lumber is accepted just if it's 3' or more, wherever it's listed" {
   lumber = each("2x4", "2x10", "4x4")
-  others = stocked_rules.replace("stock {lumber}", "# stock {lumber}")
+  others = commented_out("{basic_with_stock}stock 4x4 8'", "stock {lumber}")
   for length in 0..4 * foot {
     for word in [in_inches(length), in_feet(length)] {
       refusal = "line 1: a stock length has to be at least 3', and `{word}` isn't"
@@ -138,7 +143,7 @@ test "stock of any lumber is accepted just if it's 3' or more, wherever it's lis
 }
 
 test "a spacing that has room for the studs is accepted just if it's 4' or less" {
-  others = stocked_rules.replace("spacing 16", "")
+  others = commented_out(basic_with_stock, "spacing")
   for length in 3 * 16..=25 * foot {
     refusal = "line 1: `spacing` has to be at most 4', and `{in_feet(length)}` isn't"
     expect explanation("spacing {in_feet(length)}\n{others}")
@@ -147,7 +152,7 @@ test "a spacing that has room for the studs is accepted just if it's 4' or less"
 }
 
 test "a plate lap is accepted just if it's 1' or more" {
-  others = stocked_rules.replace("plate-lap 4'", "")
+  others = commented_out(basic_with_stock, "plate-lap")
   for length in 0..=8 * foot {
     refusal = "line 1: `plate-lap` has to be at least 1', and `{in_inches(length)}` isn't"
     expect explanation("plate-lap {in_inches(length)}\n{others}")

@@ -2,12 +2,12 @@ import ./codes
 import ./crew
 import ./elevations
 import ./lengths { in_inches }
-import ./samples { usual_rules }
+import ./sample_rules { basic_rules }
 
 fn cuts_for(walls: [Str]) -> Text {
   var list = CutList.new()
   for code in walls {
-    list.add(frames.frame(elevations.resolve(codes.parse(code)), crew.parse(usual_rules)).pieces)
+    list.add(frames.frame(elevations.resolve(codes.parse(code)), crew.parse(basic_rules)).pieces)
   }
 
   lines = list.rows()

@@ -1,8 +1,9 @@
-import ./samples { Sketch, any_height_rules, stocked_rules, usual_rules }
+import ./sample_rules { amended, basic_rules, basic_with_stock }
+import ./samples { Sketch }
 
 // Lists the pieces in a role, each as its left face, its bottom, its width and its height.
 fn pieces_of(code: Str, role: Role) -> Text {
-  framed = frame(elevations.resolve(codes.parse("A: {code}")), crew.parse(usual_rules))
+  framed = frame(elevations.resolve(codes.parse("A: {code}")), crew.parse(basic_rules))
   framed.pieces
     .filter(piece => piece.role == role)
     .map(piece => {
@@ -49,7 +50,7 @@ test "a header or a sill that touches a plate has no cripples" {
   expect pieces_of("64x96 | W24x84-1/2 S3 L20", each(Role.cripple_above, Role.cripple_below)) == ""
 }
 
-fn explanation(code: Str, rules_text: Str = usual_rules) -> Text {
+fn explanation(code: Str, rules_text: Str = basic_rules) -> Text {
   (wall, rules) = (codes.parse("A: {code}"), crew.parse(rules_text))
   elevation = elevations.resolve(wall)
   _ = frame(elevation, rules) catch problem { return problem.explanation(wall, rules) }
@@ -60,8 +61,7 @@ test "a wall that can't be framed is explained" {
   expect explanation("60'x96") == "framed"
   expect explanation("60'1/16x96") == "the crew's longest wall is 60'"
   expect explanation("2x96") == "the wall is too short for a stud at each end"
-  expect explanation("96x4-1/2", any_height_rules)
-    == "the wall is too low for studs between its plates"
+  expect explanation("96x4-1/2") == "the wall is too low for studs between its plates"
   expect explanation("200x96 | D97x80 L9") == "the crew's rules have no header as wide as door 1"
   expect explanation("96x96 | D30x88 L9")
     == `the header of door 1 needs 1/2" more room below the top plate`
@@ -77,8 +77,7 @@ test "a wall that can't be framed is explained" {
 }
 
 test "each limit on height holds without the other" {
-  (only_lowest, only_tallest) =
-    ("{any_height_rules}lowest-wall 30", "{any_height_rules}tallest-wall 30")
+  (only_lowest, only_tallest) = ("{basic_rules}lowest-wall 30", "{basic_rules}tallest-wall 30")
   expect explanation("16'x8", only_lowest) == `the crew's lowest wall is 2'6"`
   expect explanation("16'x97'", only_lowest) == "framed"
   expect explanation("16'x8", only_tallest) == "framed"
@@ -86,7 +85,7 @@ test "each limit on height holds without the other" {
 }
 
 test "an opening may be as narrow and as low as the crew's smallest, but no less" {
-  rules = "{usual_rules}smallest-opening 14-1/2"
+  rules = "{basic_rules}smallest-opening 14-1/2"
   (kind, sill, name) = each(("D", "", "door"), ("W", "S40", "window"))
   expect explanation("96x96 | {kind}14-1/2x14-1/2 {sill} L9", rules) == "framed"
   expect explanation("96x96 | {kind}{each("14-7/16x30", "30x14-7/16")} {sill} L9", rules)
@@ -94,7 +93,7 @@ test "an opening may be as narrow and as low as the crew's smallest, but no less
 }
 
 test "a piece may be as long as its lumber's longest board, but no longer" {
-  rules = stocked_rules.replace("2x10 8' 12'", "2x10 8' 6'").replace("12' 16'", "12'")
+  rules = amended(basic_with_stock, ["stock 2x4 92-5/8 8' 12'", "stock 2x10 8' 6'"])
   expect explanation("12'x148-1/2 | D90x80 L24", rules) == "framed"
   expect explanation("12'x148-9/16 | D90x80 L24", rules)
     == `no 2x4 in stock is long enough for a stud of 144-1/16"`
@@ -103,11 +102,11 @@ test "a piece may be as long as its lumber's longest board, but no longer" {
 }
 
 test "of the pieces that are too long, the cut list's first is named" {
-  rules = stocked_rules.replace("2x6 8' 12'", "2x6 3'")
+  rules = amended(basic_with_stock, ["stock 2x6 3'"])
   openings = "D36x80 L9 | D40x80 P9 | D60x80 P9"
   expect explanation("16'x96 | {openings}", rules)
     == `no 2x6 in stock is long enough for a header of 43"`
-  expect explanation("16'x96 | {openings}", rules.replace("92-5/8 8' 12' 16'", "3'"))
+  expect explanation("16'x96 | {openings}", amended(rules, ["stock 2x4 3'"]))
     == `no 2x4 in stock is long enough for a stud of 91-1/2"`
 }
 
@@ -141,13 +140,7 @@ test "a wall with room is framed, with no piece inside another or hanging loose"
   spacing: Spacing,
   top_plates: Plates,
 ) {
-  rules = Rules {
-    ..crew.parse(any_height_rules),
-    thickness,
-    spacing,
-    top_plates,
-    longest_wall: 20_000,
-  }
+  rules = Rules { ..crew.parse(basic_rules), thickness, spacing, top_plates, longest_wall: 20_000 }
 
   wall = codes.parse(roomy(sketch, rules).code())
   pieces = frame(elevations.resolve(wall), rules).pieces

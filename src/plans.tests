@@ -1,7 +1,8 @@
 import ./crew
-import ./samples { Sketch, blanks, stocked_rules, usual_rules }
+import ./sample_rules { basic_rules, basic_with_stock, height_limits }
+import ./samples { Sketch, blanks }
 
-fn report_on(plan: Str) -> Report { report(plan, crew.parse(usual_rules)) }
+fn report_on(plan: Str) -> Report { report(plan, crew.parse(basic_rules)) }
 
 test "a line is a comment just if the first thing that shows on it is a #" {
   indent = each(blanks).repeat(each(1, 2))
@@ -55,7 +56,7 @@ test "a wall gets the same sheet and order by its Cs as by the matching Ls" (ske
     opening.wants_center = false
   }
 
-  rules = crew.parse(each(usual_rules, stocked_rules))
+  rules = crew.parse(each(basic_rules, basic_with_stock) + height_limits)
   (centered, measured) = (report(by_center.code(), rules), report(by_left.code(), rules))
   expect centered.text.lines()[2..] == measured.text.lines()[2..]  // This leaves out the code.
 }
@@ -103,7 +104,7 @@ test "a wall is left out, with the loose line's number, just if one follows it" 
 }
 
 test "lumber is ordered just if the rules have stock and a wall is framed" {
-  stocked = crew.parse(stocked_rules)
+  stocked = crew.parse(basic_with_stock)
   expect report("A: 1x96\nB: 3x96", stocked).text.ends_with("""
     stud
 

@@ -1,7 +1,7 @@
 import ./crew
-import ./samples { stocked_rules, usual_rules }
+import ./sample_rules { basic_rules, basic_with_stock }
 
-fn sheet(code: Str, rules: Str = usual_rules) -> Text {
+fn sheet(code: Str, rules: Str = basic_rules) -> Text {
   wall_sheet(walls.work_out(code, crew.parse(rules)))
 }
 
@@ -85,7 +85,7 @@ test "no control character but a tab gets through" {
 }
 
 test "a spliced wall's sheet gives the splices, and then lists the pieces" {
-  expect sheet("Long: 20'x96", stocked_rules).contains("""
+  expect sheet("Long: 20'x96", basic_with_stock).contains("""
     stud
 
     Plate splices
@@ -102,5 +102,5 @@ test "a spliced wall's sheet gives the splices, and then lists the pieces" {
       1   2x4  48"      4'        top plate
       16  2x4  91-1/2"  7'7-1/2"  stud
     """)
-  expect sheet("Short: 16'x96", stocked_rules) == sheet("Short: 16'x96")
+  expect sheet("Short: 16'x96", basic_with_stock) == sheet("Short: 16'x96")
 }

@@ -1,9 +1,9 @@
 import ./codes
 import ./lengths { in_inches }
-import ./samples { stocked_rules, usual_rules }
+import ./sample_rules { amended, basic_rules, basic_with_stock }
 
 // Returns where each plate's pieces end, from the bottom plate up, or else the explanation.
-fn ends(code: Str, rules_text: Str = stocked_rules) -> Text {
+fn ends(code: Str, rules_text: Str = basic_with_stock) -> Text {
   (wall, rules) = (codes.parse("A: {code}"), crew.parse(rules_text))
   elevation = elevations.resolve(wall)
   framed = frames.frame(elevation, rules) catch problem { return problem.explanation(wall, rules) }
@@ -15,12 +15,12 @@ fn ends(code: Str, rules_text: Str = stocked_rules) -> Text {
     .replace("\"", "")
 }
 
-fn with_lap(lap: Str) -> Text { stocked_rules.replace("plate-lap 4'", "plate-lap {lap}") }
+fn with_lap(lap: Str) -> Text { amended(basic_with_stock, ["plate-lap {lap}"]) }
 
 test "a plate is spliced only if it's longer than the longest board" {
   expect ends("16'x96") == "192 / 192 / 192"
   expect ends("192-1/16x96") == "144 192-1/16 / 144 192-1/16 / 96 192-1/16"
-  expect ends("40'x96", usual_rules) == "480 / 480 / 480"
+  expect ends("40'x96", basic_rules) == "480 / 480 / 480"
 }
 
 test "a splice may be exactly a lap from an end or from the one beneath, but no closer" {
@@ -30,7 +30,7 @@ test "a splice may be exactly a lap from an end or from the one beneath, but no 
 }
 
 test "only the top plate directly beneath keeps a splice away" {
-  expect ends("20'x96", stocked_rules.replace("top-plates 2", "top-plates 3"))
+  expect ends("20'x96", amended(basic_with_stock, ["top-plates 3"]))
     == "192 240 / 192 240 / 144 240 / 192 240"
 }
 
@@ -42,7 +42,7 @@ test "a cripple carries a splice only in the plate that it touches, and a jack c
 const garage_header = "header up-to 40' lumber LVL depth 12 plies 2 jacks 2\nstock LVL 48'\n"
 
 test "a bottom piece that reaches no upright ends as far into a doorway as it can" {
-  rules = stocked_rules + garage_header
+  rules = basic_with_stock + garage_header
   (kind, sill) = each(("D", ""), ("W", "S0"))
   expect ends("19'x108 | {kind}16'x7' {sill} L18", rules).starts_with("192 228 /")
   expect ends("17'x108 | {kind}14'x7' {sill} L18", rules).starts_with("186 204 /")
@@ -57,12 +57,12 @@ test "a doorway's left edge will do, but not the right edge that a piece starts 
 }
 
 test "a header or a sill that touches a plate carries no splice" {
-  rules = stocked_rules + garage_header
+  rules = basic_with_stock + garage_header
   expect ends("19'x99 | D16'x7' L18", rules) == "there's no place to splice top plate 1"
   expect ends("19'x108 | W16'x6' S3 L18", rules) == "there's no place to splice the bottom plate"
 }
 
 test "a piece that's too long is named before a plate that can't be spliced" {
-  expect ends("30'x96 | D36x80 L10", with_lap("60'").replace("2x6 8' 12'", "2x6 3'"))
+  expect ends("30'x96 | D36x80 L10", amended(with_lap("60'"), ["stock 2x6 3'"]))
     == `no 2x6 in stock is long enough for a header of 39"`
 }

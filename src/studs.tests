@@ -1,8 +1,8 @@
 import ./lengths { in_inches }
-import ./samples { usual_rules }
+import ./sample_rules { basic_rules }
 
 fn marks(from: Str, to: Str) -> Text {
-  positions = including_ends(lengths.parse(from), lengths.parse(to), crew.parse(usual_rules))
+  positions = including_ends(lengths.parse(from), lengths.parse(to), crew.parse(basic_rules))
   positions.map(position => in_inches(position)).join(" ")
 }
 
@@ -26,9 +26,9 @@ test "an end that's on the layout needs no stud beside it" {
 }
 
 test "in every small stretch, each free layout position has a stud, and each other one is needed" {
-  usual = crew.parse(usual_rules)
+  basic = crew.parse(basic_rules)
   (thickness, spacing) = each((1, 2), (2, 4), (3, 7), (4, 13))
-  rules = Rules { ..usual, thickness, spacing }
+  rules = Rules { ..basic, thickness, spacing }
   for from in 0..=spacing {
     for to in from + 2 * thickness..5 * spacing {
       positions = including_ends(from, to, rules)

@@ -1,10 +1,11 @@
 // These tests call the real Python, apart from the answers that they set themselves.
 import glue
 import ./areas { Area }
-import ./samples { Sketch, any_height_rules, sample_rules, stocked_rules, usual_rules }
+import ./sample_rules { amended, basic_rules, basic_with_stock, example_file, height_limits }
+import ./samples { Sketch }
 
 // Returns the rewritten code, or the explanation.
-fn outcome(code: Str, rules_text: Str = usual_rules) -> Text {
+fn outcome(code: Str, rules_text: Str = basic_rules + height_limits) -> Text {
   rules = crew.parse(rules_text)
   work_out(code, rules).rewritten_code catch refusal { refusal.explanation }
 }
@@ -58,7 +59,7 @@ test "the old writer can't change a name or a measurement, however slightly" {
 }
 
 test "the old writer's refusal comes before one about stock" {
-  (code, rules) = ("A: 96x96 | D36x80 L10", stocked_rules.replace("2x6 8' 12'", "2x6 3'"))
+  (code, rules) = ("A: 96x96 | D36x80 L10", amended(basic_with_stock, ["stock 2x6 3'"]))
   expect outcome(code, rules) == `no 2x6 in stock is long enough for a header of 39"`
   OldTools.write_code.answer_next("A: 96x96")
   expect outcome(code, rules) == "the old writer changes this wall to `A: 96x96`"
@@ -184,12 +185,12 @@ test "a wall's height is explained after contradictions and its length, and befo
 }
 
 test "a small opening is explained straight after the wall's height" {
-  expect outcome("A: 96x96 | D3x7 L10 R10", sample_rules).starts_with("the measurements of door 1")
-  expect outcome("A: 61'x96 | D3x7 L10", sample_rules) == "the crew's longest wall is 60'"
-  expect outcome("A: 96x23 | D3x7 L10", sample_rules) == "the crew's lowest wall is 2'"
-  expect outcome("A: 96x17' | D3x7 L10", sample_rules) == "the crew's tallest wall is 16'"
+  expect outcome("A: 96x96 | D3x7 L10 R10", example_file).starts_with("the measurements of door 1")
+  expect outcome("A: 61'x96 | D3x7 L10", example_file) == "the crew's longest wall is 60'"
+  expect outcome("A: 96x23 | D3x7 L10", example_file) == "the crew's lowest wall is 2'"
+  expect outcome("A: 96x17' | D3x7 L10", example_file) == "the crew's tallest wall is 16'"
 
-  rules = "{any_height_rules}smallest-opening 10"
+  rules = "{basic_rules}smallest-opening 10"
   refusal = `is under the crew's smallest opening of 10"`
   expect outcome("A: 96x4 | D3x1 L10", rules) == "door 1 {refusal}"
   for faulty in ["D97x80 L9", "D30x80 L1", "W30x40 S2 L9", "D30x96 L9"] {
