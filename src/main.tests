@@ -1,6 +1,26 @@
 // These tests run the real main, and the real Python, on a simulated machine.
 import server/scenarios { CommandResult, run_command, start_command, write_file }
-import ./samples { any_height_rules, sample_rules, stocked_rules, usual_rules }
+import ./sample_rules { basic_rules, example_file }
+import ./samples { any_height_rules, stocked_rules, usual_rules }
+
+// Runs the command with these rules in a file, and this plan on standard input.
+pub fn run_plan(plan: Str, rules: Str = basic_rules) -> CommandResult {
+  var ran = CommandResult {}
+  scenarios.run(main, autostart: false, files: [("rules", rules)], () => {
+    ran = run_command("--rules rules", input: plan)
+  })
+
+  ran
+}
+
+// How a run ends if it refuses some walls, such as "the wall on line 3".
+pub fn refused(walls: Str, stdout: Str) -> CommandResult {
+  CommandResult { exit_code: 1, stdout, stderr: "wallcode: no cut list for {walls}\n" }
+}
+
+pub fn bad_input(message: Str) -> CommandResult {
+  CommandResult { exit_code: 2, stderr: "wallcode: {message}\n" }
+}
 
 fn with_tool(scene: fn()) {
   scenarios.run(main, autostart: false, files: [("rules", usual_rules), ("plan", "A: 3x96")], scene)
@@ -72,10 +92,6 @@ test "control characters from a refused code or from the rules aren't printed" w
   })
 }
 
-fn bad_input(message: Str) -> CommandResult {
-  CommandResult { exit_code: 2, stderr: "wallcode: {message}\n" }
-}
-
 test "input that can't be used prints no sheets" with scenarios {
   with_tool(() => {
     write_file("latin1", [u8(0xbd)])
@@ -134,28 +150,6 @@ test "the rules and a plan mean the same, however their lines end" (
     expected = run_command("--rules rules", input: plan)
     write_file("rules", with_breaks(usual_rules, breaks))
     expect run_command("--rules rules", input: with_breaks(plan, breaks)) == expected
-  })
-}
-
-test "a wall that's commented out stays out, even after a byte order mark" with scenarios {
-  with_tool(() => {
-    // These are two files that were joined, each with its own mark.
-    joined = "\u{feff}A: 3x96\n" + "\u{feff}# Old porch: 96x96\n"
-    expect run_command("--rules rules", input: joined).stdout
-      == run_command("--rules rules plan").stdout
-  })
-}
-
-test "a wall whose name begins with # isn't left out without a word" with scenarios {
-  with_tool(() => {
-    warning = "wallcode: skipped what looks like the wall on line 2, since # begins a comment\n"
-    expect run_command("--rules rules", input: "A: 3x96\n#2 bedroom: 96x96\n# Lot 7: north\n")
-      == CommandResult { ..run_command("--rules rules plan"), stderr: warning }
-    expect run_command("--rules rules", input: "#1: 3x96\n# East: 3x96") == CommandResult {
-      exit_code: 2,
-      stderr: "wallcode: skipped what looks like the walls on lines 1, 2, "
-        + "since # begins a comment\nwallcode: the plan has no walls\n",
-    }
   })
 }
 
@@ -1607,7 +1601,7 @@ test "rules that are exactly at each limit are followed" with scenarios {
 test "the sample rules refuse a door whose size was meant in feet" with scenarios {
   with_tool(() => {
     code = "A: 8'x8' | D3x7 L2'"
-    write_file("rules", sample_rules)
+    write_file("rules", example_file)
     expect run_command("--rules rules", input: code) == CommandResult {
       exit_code: 1,
       stdout: "== Line 1 ==\n{code}\n\n"
@@ -1684,85 +1678,5 @@ test "an opening at the crew's smallest is framed, and the leftmost under it is 
     stderr = "wallcode: no cut list for the walls on lines 1, 2, 3, 4\n"
     expect run_command("--rules rules", input: input)
       == CommandResult { exit_code: 1, stdout, stderr }
-  })
-}
-
-test "a wall that's hidden in a comment gets a warning, even if its code has a slip"
-    with scenarios {
-  with_tool(() => {
-    input = """
-      A: 2'x8'
-      #2 bedroom: 8'x8' | D30x80 l10
-      # studs: 2x4 precut
-      # checked by: SamB: 12'x8'
-      # was 8'x8' | note: ask
-      # note: page 1\u{c}C: 12'x8' | D30x80 L10
-      # revised: 10:30
-
-      """
-    stdout = """
-      == Line 1 ==
-      A: 2'x8'
-
-      Tape marks: hook the left end, and stand each piece to the right of its mark
-        0"       0"         stud
-        15-1/4"  1'3-1/4"   stud
-        22-1/2"  1'10-1/2"  stud
-
-      Cut list
-        1  2x4  24"      2'        bottom plate
-        2  2x4  24"      2'        top plate
-        3  2x4  91-1/2"  7'7-1/2"  stud
-
-      """
-    stderr =
-      "wallcode: skipped what looks like the walls on lines 2, 4, 6, since # begins a comment\n"
-    expect run_command("--rules rules", input: input) == CommandResult { stdout, stderr }
-  })
-}
-
-test "unseen marks don't stop a line from being blank or a comment" with scenarios {
-  with_tool(() => {
-    input = """
-      A: 8'x8'
-      \u{200e}# Old: 8'x8'
-      \u{200f}
-       \u{ad}\u{2066} # a plain note
-      \u{fe0f}\u{3164}\u{1b}# Older: 9'x8'
-
-      """
-    stdout = """
-      == Line 1 ==
-      A: 8'x8'
-
-      Tape marks: hook the left end, and stand each piece to the right of its mark
-        0"       0"         stud
-        15-1/4"  1'3-1/4"   stud
-        31-1/4"  2'7-1/4"   stud
-        47-1/4"  3'11-1/4"  stud
-        63-1/4"  5'3-1/4"   stud
-        79-1/4"  6'7-1/4"   stud
-        94-1/2"  7'10-1/2"  stud
-
-      Cut list
-        1  2x4  96"      8'        bottom plate
-        2  2x4  96"      8'        top plate
-        7  2x4  91-1/2"  7'7-1/2"  stud
-
-      == Lumber order ==
-      Boards to buy
-        3  2x4  192"     16'
-        3  2x4  96"      8'
-        1  2x4  92-5/8"  7'8-5/8"
-
-      Cut from each board
-        3  2x4  16'       2 at 91-1/2"
-        3  2x4  8'        1 at 96"
-        1  2x4  7'8-5/8"  1 at 91-1/2"
-
-      """
-    write_file("rules", "\u{200e}# Pasted rules\n\u{ad}\n{stocked_rules}")
-    stderr = "wallcode: skipped what looks like the walls on lines 2, 5, since # begins a comment\n"
-    expect run_command("--rules rules", input: input) == CommandResult { stdout, stderr }
   })
 }
