@@ -4,15 +4,6 @@ import unicode
 import ./areas { Area }
 import ./elevations { RoughOpening }
 
-pub const sample_rules: Str = embed "../examples/crew.rules"
-
-// Most tests leave out this limit, so that they can frame openings of any size.
-pub const stocked_rules: Text = sample_rules.replace("smallest-opening 10\n", "")
-
-// These also leave out the last lines, which give the stock.
-pub const usual_rules: Text = stocked_rules.cut_text("\nstock ").0
-pub const any_height_rules: Text = usual_rules.replace("lowest-wall 2'\ntallest-wall 16'\n", "")
-
 // Each character that leaves a line blank.
 pub const blanks: List<Text> = all_blanks()
 
