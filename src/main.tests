@@ -50,6 +50,64 @@ test "a plan comes from a file or from standard input" {
   })
 }
 
+test "a plan's file may be in a folder, and mix its line breaks" {
+  plan = "\u{feff}# Lot 7\rStub: 2'x8'\r\n# again\u{2028}Stub:\t24x96\x0b\u{85}Wing: 33x8'"
+  stdout = """
+    == Line 2 ==
+    Stub: 2'x8'
+
+    Tape marks: hook the left end, and stand each piece to the right of its mark
+      0"       0"         stud
+      15-1/4"  1'3-1/4"   stud
+      22-1/2"  1'10-1/2"  stud
+
+    Cut list
+      1  2x4  24"      2'        bottom plate
+      2  2x4  24"      2'        top plate
+      3  2x4  91-1/2"  7'7-1/2"  stud
+
+    == Line 4 ==
+    Stub: 2'x8'
+
+    Tape marks: hook the left end, and stand each piece to the right of its mark
+      0"       0"         stud
+      15-1/4"  1'3-1/4"   stud
+      22-1/2"  1'10-1/2"  stud
+
+    Cut list
+      1  2x4  24"      2'        bottom plate
+      2  2x4  24"      2'        top plate
+      3  2x4  91-1/2"  7'7-1/2"  stud
+
+    == Line 6 ==
+    Wing: 2'9"x8'
+
+    Tape marks: hook the left end, and stand each piece to the right of its mark
+      0"       0"        stud
+      15-1/4"  1'3-1/4"  stud
+      30"      2'6"      stud
+      31-1/2"  2'7-1/2"  stud
+
+    Cut list
+      1  2x4  33"      2'9"      bottom plate
+      2  2x4  33"      2'9"      top plate
+      4  2x4  91-1/2"  7'7-1/2"  stud
+
+    == Total for 3 walls ==
+    Cut list
+      1   2x4  33"      2'9"      bottom plate
+      2   2x4  24"      2'        bottom plate
+      2   2x4  33"      2'9"      top plate
+      4   2x4  24"      2'        top plate
+      10  2x4  91-1/2"  7'7-1/2"  stud
+
+    """
+  with_files(() => {
+    write_file("lot 7/house.plan", plan)
+    expect run_command("--rules rules 'lot 7/house.plan'") == CommandResult { stdout }
+  })
+}
+
 test "input that can't be used prints no sheets" {
   with_files(() => {
     write_file("latin1", [u8(0xbd)])

@@ -1,7 +1,7 @@
 // Comments and blank lines, and the warning about a wall that one may hide.
 import server/scenarios { CommandResult }
 import ../main { run_plan }
-import ../sample_rules { basic_with_stock }
+import ../sample_rules { basic_with_stock, example_file }
 
 with scenarios
 
@@ -95,4 +95,12 @@ test "a wall that's hidden in a comment gets a warning, even if its code has a s
   stderr =
     "wallcode: skipped what looks like the walls on lines 2, 4, 6, since # begins a comment\n"
   expect run_plan(plan) == CommandResult { stdout, stderr }
+}
+
+test "a plan whose only wall is in a comment has no walls" {
+  expect run_plan("# Lot 7\n\n#1 bedroom: 8'x8'\n", example_file) == CommandResult {
+    exit_code: 2,
+    stderr: "wallcode: skipped what looks like the wall on line 3, "
+      + "since # begins a comment\nwallcode: the plan has no walls\n",
+  }
 }

@@ -1,7 +1,9 @@
 // Rules that can't be used, and those that only just can.
 import server/scenarios { CommandResult }
 import ../main { bad_input, run_plan }
-import ../sample_rules { amended, basic_rules, basic_with_stock, commented_out, example_file }
+import ../sample_rules {
+  amended, basic_rules, basic_with_stock, commented_out, example_file, height_limits,
+}
 
 with scenarios
 
@@ -9,6 +11,11 @@ test "rules whose lowest wall is above their tallest can't be used" {
   rules = "{basic_rules}tallest-wall 8'\nlowest-wall 96-1/16\n"
   expect run_plan("Stub: 2'x8'\n", rules)
     == bad_input("rules: `lowest-wall` can't be above `tallest-wall`")
+}
+
+test "a repeated rule is named by its line, with blanks and comments counted" {
+  rules = "{basic_with_stock}{height_limits}smallest-opening 10\n\n# again\nsmallest-opening 10\n"
+  expect run_plan("A: 8'x8'\n", rules) == bad_input("rules: line 17: this rule was already given")
 }
 
 test "rules with only some of the lines about stock can't be used" {

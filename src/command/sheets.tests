@@ -1,7 +1,7 @@
 // What a wall's sheet shows.
 import server/scenarios { CommandResult }
 import ../main { refused, run_plan }
-import ../sample_rules { amended, basic_rules }
+import ../sample_rules { amended, basic_rules, example_file }
 
 with scenarios
 
@@ -109,4 +109,89 @@ test "control characters from a refused code or from the rules aren't printed" {
 
   // They were in three rows of the cut list, the refused code and its explanation.
   expect ran.stdout.count("\u{fffd}[2J") == 5
+}
+
+test "openings may share a king, and a header or a sill may touch a plate" {
+  rules = amended(example_file, ["stock 2x4 92-5/8 8' 12'", "stock 2x10 8'"])
+  plan = """
+    Tight: 70-1/2x96 | D30x80 L3 | W30x84-1/2 S3 P4-1/2 R3
+
+    """
+  stdout = """
+    == Line 1 ==
+    Tight: 5'10-1/2"x8' | D2'6"x6'8" L3" | W2'6"x7'0-1/2" S3" P4-1/2" R3"
+
+    Rough openings, which the old reader agrees with
+                left     right    bottom  top
+      door 1    3"       33"      0"      80"
+      window 2  37-1/2"  67-1/2"  3"      87-1/2"
+
+    Tape marks: hook the left end, and stand each piece to the right of its mark
+      0"       0"         king
+      1-1/2"   1-1/2"     jack
+      15-1/4"  1'3-1/4"   cripple above
+      31-1/4"  2'7-1/4"   cripple above
+      33"      2'9"       jack
+      34-1/2"  2'10-1/2"  king
+      36"      3'         jack
+      67-1/2"  5'7-1/2"   jack
+      69"      5'9"       king
+
+    Cut list
+      1  2x4  70-1/2"  5'10-1/2"  bottom plate
+      2  2x4  70-1/2"  5'10-1/2"  top plate
+      3  2x4  91-1/2"  7'7-1/2"   king
+      2  2x4  86"      7'2"       jack
+      2  2x4  78-1/2"  6'6-1/2"   jack
+      4  2x6  33"      2'9"       header
+      1  2x4  30"      2'6"       sill
+      2  2x4  7-1/2"   7-1/2"     cripple above
+
+    Once the wall stands, saw out the bottom plate from 3" to 33" for door 1.
+
+    == Lumber order ==
+    Boards to buy
+      2  2x4  144"     12'
+      7  2x4  92-5/8"  7'8-5/8"
+      1  2x6  144"     12'
+
+    Cut from each board
+      1  2x4  12'       1 at 91-1/2", 1 at 30", 2 at 7-1/2"
+      1  2x4  12'       2 at 70-1/2"
+      2  2x4  7'8-5/8"  1 at 91-1/2"
+      2  2x4  7'8-5/8"  1 at 86"
+      2  2x4  7'8-5/8"  1 at 78-1/2"
+      1  2x4  7'8-5/8"  1 at 70-1/2"
+      1  2x6  12'       4 at 33"
+
+    """
+  expect run_plan(plan, rules) == CommandResult { stdout }
+}
+
+test "a # after a name is ordinary text, and only a tab of the unseen marks is printed" {
+  plan = """
+    Bed #2\u{1b}: 3x96
+    Hall\u{200e}:\t3x96 # porch
+
+    """
+  stdout = """
+    == Line 1 ==
+    Bed #2\u{fffd}: 3"x8'
+
+    Tape marks: hook the left end, and stand each piece to the right of its mark
+      0"      0"      stud
+      1-1/2"  1-1/2"  stud
+
+    Cut list
+      1  2x4  3"       3"        bottom plate
+      2  2x4  3"       3"        top plate
+      2  2x4  91-1/2"  7'7-1/2"  stud
+
+    == Line 2 ==
+    Hall\u{fffd}:\t3x96 # porch
+
+    NO CUT LIST: `96 # porch` isn't a length, such as 38, 82-1/2" or 6'10-1/2"
+
+    """
+  expect run_plan(plan) == refused("the wall on line 2", stdout)
 }
