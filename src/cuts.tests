@@ -1,21 +1,16 @@
-import ./codes
-import ./crew
-import ./elevations
 import ./lengths { in_inches }
-import ./sample_rules { basic_rules }
+import ./sample_frames { frame_of }
 
-fn cuts_for(walls: [Str]) -> Text {
+fn cuts_for(codes: [Str]) -> Text {
   var list = CutList.new()
-  for code in walls {
-    list.add(frames.frame(elevations.resolve(codes.parse(code)), crew.parse(basic_rules)).pieces)
-  }
+  for code in codes { list.add(frame_of(code).pieces) }
 
   lines = list.rows()
     .map(((cut, quantity)) => "{quantity} {cut.lumber} {in_inches(cut.length)} {cut.role.title}")
   lines.join("\n")
 }
 
-expect cuts_for(["A: 64x97-1/8 | W24x40 S40 L20"]) == """
+expect cuts_for(["64x97-1/8 | W24x40 S40 L20"]) == """
   1 2x4 64" bottom plate
   2 2x4 64" top plate
   4 2x4 92-5/8" stud
@@ -27,7 +22,7 @@ expect cuts_for(["A: 64x97-1/8 | W24x40 S40 L20"]) == """
   3 2x4 37" cripple below
   """
 
-expect cuts_for(["A: 32x96", "B: 32-1/16x96"]) == """
+expect cuts_for(["32x96", "32-1/16x96"]) == """
   1 2x4 32-1/16" bottom plate
   1 2x4 32" bottom plate
   2 2x4 32-1/16" top plate
@@ -36,5 +31,5 @@ expect cuts_for(["A: 32x96", "B: 32-1/16x96"]) == """
   """
 
 test "the shortest board is still listed" {
-  expect cuts_for(["A: 64x96 | W24x40 S3-1/16 L20"]).ends_with(`3 2x4 1/16" cripple below`)
+  expect cuts_for(["64x96 | W24x40 S3-1/16 L20"]).ends_with(`3 2x4 1/16" cripple below`)
 }

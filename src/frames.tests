@@ -1,10 +1,10 @@
+import ./sample_frames { explanation, frame_of }
 import ./sample_rules { amended, basic_rules, basic_with_stock }
 import ./samples { Sketch }
 
 // Lists the pieces in a role, each as its left face, its bottom, its width and its height.
 fn pieces_of(code: Str, role: Role) -> Text {
-  framed = frame(elevations.resolve(codes.parse("A: {code}")), crew.parse(basic_rules))
-  framed.pieces
+  frame_of(code).pieces
     .filter(piece => piece.role == role)
     .map(piece => {
       area = piece.area
@@ -48,13 +48,6 @@ test "a king can be shared, or be the wall's end" {
 
 test "a header or a sill that touches a plate has no cripples" {
   expect pieces_of("64x96 | W24x84-1/2 S3 L20", each(Role.cripple_above, Role.cripple_below)) == ""
-}
-
-fn explanation(code: Str, rules_text: Str = basic_rules) -> Text {
-  (wall, rules) = (codes.parse("A: {code}"), crew.parse(rules_text))
-  elevation = elevations.resolve(wall)
-  _ = frame(elevation, rules) catch problem { return problem.explanation(wall, rules) }
-  "framed"
 }
 
 test "a wall that can't be framed is explained" {

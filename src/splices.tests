@@ -1,13 +1,10 @@
-import ./codes
 import ./lengths { in_inches }
+import ./sample_frames { explanation, frame_of }
 import ./sample_rules { amended, basic_rules, basic_with_stock }
 
-// Returns where each plate's pieces end, from the bottom plate up, or else the explanation.
-fn ends(code: Str, rules_text: Str = basic_with_stock) -> Text {
-  (wall, rules) = (codes.parse("A: {code}"), crew.parse(rules_text))
-  elevation = elevations.resolve(wall)
-  framed = frames.frame(elevation, rules) catch problem { return problem.explanation(wall, rules) }
-  framed.pieces
+// Returns where each plate's pieces end, from the bottom plate up.
+fn ends(code: Str, rules: Str = basic_with_stock) -> Text {
+  frame_of(code, rules).pieces
     .filter(piece => piece.role.is_plate())
     .group_by(piece => piece.area.bottom)
     .map((_, plate) => plate.map(piece => in_inches(piece.area.right)).join(" "))
@@ -25,8 +22,9 @@ test "a plate is spliced only if it's longer than the longest board" {
 
 test "a splice may be exactly a lap from an end or from the one beneath, but no closer" {
   expect ends("24'x96", with_lap("96")) == "192 288 / 192 288 / 96 288"
-  expect ends("24'x96", with_lap("96-1/16")) == "there's no place to splice top plate 2"
-  expect ends("24'x96", with_lap("144-1/16")) == "there's no place to splice the bottom plate"
+  expect explanation("24'x96", with_lap("96-1/16")) == "there's no place to splice top plate 2"
+  expect explanation("24'x96", with_lap("144-1/16"))
+    == "there's no place to splice the bottom plate"
 }
 
 test "only the top plate directly beneath keeps a splice away" {
@@ -51,18 +49,20 @@ test "a bottom piece that reaches no upright ends as far into a doorway as it ca
 
 test "a doorway's left edge will do, but not the right edge that a piece starts from" {
   rules = with_lap("60'")
-  expect ends("30'x96 | D30x80 L192", rules) == "there's no place to splice top plate 1"
-  expect ends("30'x96 | D30x80 L192-1/16", rules) == "there's no place to splice the bottom plate"
-  expect ends("30'x96 | D30x80 L10", rules) == "there's no place to splice the bottom plate"
+  expect explanation("30'x96 | D30x80 L192", rules) == "there's no place to splice top plate 1"
+  expect explanation("30'x96 | D30x80 L192-1/16", rules)
+    == "there's no place to splice the bottom plate"
+  expect explanation("30'x96 | D30x80 L10", rules) == "there's no place to splice the bottom plate"
 }
 
 test "a header or a sill that touches a plate carries no splice" {
   rules = basic_with_stock + garage_header
-  expect ends("19'x99 | D16'x7' L18", rules) == "there's no place to splice top plate 1"
-  expect ends("19'x108 | W16'x6' S3 L18", rules) == "there's no place to splice the bottom plate"
+  expect explanation("19'x99 | D16'x7' L18", rules) == "there's no place to splice top plate 1"
+  expect explanation("19'x108 | W16'x6' S3 L18", rules)
+    == "there's no place to splice the bottom plate"
 }
 
 test "a piece that's too long is named before a plate that can't be spliced" {
-  expect ends("30'x96 | D36x80 L10", amended(with_lap("60'"), ["stock 2x6 3'"]))
+  expect explanation("30'x96 | D36x80 L10", amended(with_lap("60'"), ["stock 2x6 3'"]))
     == `no 2x6 in stock is long enough for a header of 39"`
 }
