@@ -1,6 +1,7 @@
 import ./sample_frames { explanation, frame_of }
 import ./sample_rules { amended, basic_rules, basic_with_stock }
 import ./samples { Sketch }
+import ./walls
 
 // Lists the pieces in a role, each as its left face, its bottom, its width and its height.
 fn pieces_of(code: Str, role: Role) -> Text {
@@ -103,22 +104,6 @@ test "of the pieces that are too long, the cut list's first is named" {
     == `no 2x4 in stock is long enough for a stud of 91-1/2"`
 }
 
-// Returns a located wall that has enough room around each opening for the sample headers.
-fn roomy(take sketch: Sketch, rules: Rules) -> Sketch {
-  sketch.openings.truncate(6)
-  for edit opening in sketch.openings {
-    opening.has_left = true
-    opening.gap_before = max(opening.gap_before, 6 * rules.thickness)
-    opening.width = max(opening.width, 2 * rules.thickness)
-    opening.height = max(opening.height, rules.thickness + 1)
-    if opening.sill is some(sill) { opening.sill = max(sill, 2 * rules.thickness) }
-  }
-
-  sketch.last_gap = max(sketch.last_gap, 4 * rules.thickness)
-  sketch.headroom = max(sketch.headroom, 148 + rules.top_plates * rules.thickness)
-  sketch
-}
-
 fn rests_on(upper: Area, lower: Area) -> Bool {
   upper.bottom == lower.top and upper.left < lower.right and lower.left < upper.right
 }
@@ -135,8 +120,14 @@ test "a wall with room is framed, with no piece inside another or hanging loose"
 ) {
   rules = Rules { ..crew.parse(basic_rules), thickness, spacing, top_plates, longest_wall: 20_000 }
 
-  wall = codes.parse(roomy(sketch, rules).code())
-  pieces = frame(elevations.resolve(wall), rules).pieces
+  var sound = sketch.roomy(6, rules)
+  for edit opening in sound.openings {
+    opening.has_left = true
+    if opening.sill is some(sill) { opening.sill = max(sill, 2 * thickness) }
+  }
+
+  checked = walls.work_out(sound.code(), rules)
+  (wall, pieces) = (checked.wall, checked.frame.pieces)
   boards = pieces.map(piece => piece.area)
   for index, a in boards {
     expect 0 <= a.left < a.right <= wall.length and 0 <= a.bottom < a.top <= wall.height

@@ -39,24 +39,16 @@ test "framed or refused, the code that's printed reads as the plan's wall" (sket
 }
 
 test "a wall gets the same sheet and order by its Cs as by the matching Ls" (sketch: Sketch) {
-  // Most of these walls have room to be framed, and the rest have to be refused in the same words.
-  var by_center = copy sketch
-  by_center.openings.truncate(3)
-  by_center.last_gap = max(by_center.last_gap, 96)
-  by_center.headroom = max(by_center.headroom, 400)
-  for edit opening in by_center.openings {
-    opening.gap_before = max(opening.gap_before, 144)
-    opening.width = max(opening.width, 48)
-    opening.height = max(opening.height, 48)
-  }
+  rules = crew.parse(each(basic_rules, basic_with_stock) + each("", height_limits))
 
+  // Most of these walls have room to be framed, and the rest have to be refused in the same words.
+  by_center = sketch.roomy(3, rules)
   var by_left = copy by_center
   for edit opening in by_left.openings {
     if opening.has_center() { opening.has_left = true }
     opening.wants_center = false
   }
 
-  rules = crew.parse(each(basic_rules, basic_with_stock) + height_limits)
   (centered, measured) = (report(by_center.code(), rules), report(by_left.code(), rules))
   expect centered.text.lines()[2..] == measured.text.lines()[2..]  // This leaves out the code.
 }

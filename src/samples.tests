@@ -2,6 +2,7 @@
 // the right answer is known without any of the program's code.
 import unicode
 import ./areas { Area }
+import ./crew { Rules }
 import ./elevations { RoughOpening }
 
 // Each character that leaves a line blank.
@@ -72,6 +73,22 @@ pub fn Sketch.is_located(self) -> Bool {
   }
 
   is_anchored
+}
+
+const deepest_sample_header = 148
+
+// Keeps the first few openings, and makes room for their jacks, kings and headers.
+pub fn Sketch.roomy(take self, most_openings: Size, rules: Rules) -> Sketch {
+  @openings.truncate(most_openings)
+  for edit opening in @openings {
+    opening.gap_before = max(opening.gap_before, 6 * rules.thickness)
+    opening.width = max(opening.width, 2 * rules.thickness)
+    opening.height = max(opening.height, rules.thickness + 1)
+  }
+
+  @last_gap = max(@last_gap, 4 * rules.thickness)
+  @headroom = max(@headroom, deepest_sample_header + rules.top_plates * rules.thickness)
+  self
 }
 
 fn spelled(length: Int) -> Text { "{length / 16}-{length % 16}/16" }
