@@ -1,9 +1,6 @@
 #!/usr/bin/env python3
 """Runs the built program on a large plan from the old writer, and checks the printed sheets."""
 
-import os
-import random
-import subprocess
 import sys
 from collections import Counter
 from dataclasses import replace
@@ -16,8 +13,9 @@ sys.dont_write_bytecode = True
 sys.path.insert(0, str(PROJECT / "legacy"))
 
 import model
+from harness import inches, rng, run_plan
 from model import Crew, Header, Stock
-from printed import expect_sheet, read_cuts, read_marks, read_order, read_splices, split_sheets
+from printed import expect_sheet, read_cuts, read_marks, read_order, read_splices
 from wallcodes import Opening, Wall, read_dimensions, write_code
 
 WALLS = 2000
@@ -28,12 +26,6 @@ HEADERS = [Header(48, "2x6", Fraction(11, 2), 2, 1), Header(96, "2x10", Fraction
 LENGTHS = {"2x4": [Fraction(741, 8), 96, 144, 192], "2x6": [96, 144], "2x10": [96, 144]}
 STOCK = Stock(LENGTHS, Fraction(1, 8), 48)
 CREW = Crew(SPACING, "2x4", THICKNESS, 2, 720, HEADERS, 24, 192, 10, STOCK)
-
-rng = random.Random(1)
-
-
-def inches(low, high):
-    return Fraction(rng.randint(16 * low, 16 * high), 16)
 
 
 def random_wall(number):
@@ -84,24 +76,17 @@ def check_sheet(wall, sheet, crew):
 
 
 def check_plan(walls, rules, crew):
-    output = subprocess.check_output(
-        [os.environ["PROGRAM"], "--rules", rules],
-        input="\n".join(write_code(wall) for wall in walls),
-        text=True,
-    )
-
-    output, _, order = output.partition("== Lumber order ==\n")
-    *sheets, total = split_sheets(output)
+    run = run_plan([write_code(wall) for wall in walls], rules)
     added_up = Counter()
-    for wall, sheet in zip(walls, sheets, strict=True):
+    for wall, sheet in zip(walls, run.sheets, strict=True):
         check_sheet(wall, sheet, crew)
         added_up.update(read_cuts(sheet))
 
-    assert read_cuts(total) == added_up
+    assert read_cuts(run.total) == added_up
     if crew.stock:
-        assert read_order(order) == model.order(added_up, crew.stock)
+        assert read_order(run.order) == model.order(added_up, crew.stock)
     else:
-        assert not order
+        assert not run.order
 
 
 walls = [random_wall(number) for number in range(WALLS)]

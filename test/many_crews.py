@@ -5,9 +5,6 @@ The walls lean toward tight fits, on both sides of each limit, so the test also 
 walls have to be framed and which refused.
 """
 
-import os
-import random
-import subprocess
 import sys
 from collections import Counter
 from fractions import Fraction
@@ -17,18 +14,13 @@ sys.dont_write_bytecode = True
 sys.path.insert(0, str(Path(__file__).resolve().parent.parent / "legacy"))
 
 import model
+from harness import inches, rng, run_plan
 from model import Crew, Header, Refused, Stock
-from printed import expect_sheet, read_cuts, read_order, split_sheets
+from printed import expect_sheet, read_cuts, read_order
 from wallcodes import Dimensions, Opening, Wall, write_code, write_length
 
 CREWS, WALLS = 60, 60
 SIXTEENTH = Fraction(1, 16)
-
-rng = random.Random(1)
-
-
-def inches(low, high):
-    return Fraction(rng.randint(int(16 * low), int(16 * high)), 16)
 
 
 def near(limits, usual):
@@ -180,17 +172,10 @@ def random_case(name, crew):
 def check_crew(crew, outcomes):
     cases = [random_case(f"Wall {number}", crew) for number in range(WALLS)]
     Path("crew.rules").write_text(write_rules(crew), encoding="utf-8")
-    ran = subprocess.run(
-        [os.environ["PROGRAM"], "--rules", "crew.rules"],
-        input="\n".join(code for code, _, _ in cases),
-        capture_output=True,
-        encoding="utf-8",
-    )
+    run = run_plan([code for code, _, _ in cases], "crew.rules", exit_code=1)
 
-    output, _, order = ran.stdout.partition("== Lumber order ==\n")
-    *sheets, total = split_sheets(output)
     all_boards, refused_lines = [], []
-    for line, ((code, holes, expected), sheet) in enumerate(zip(cases, sheets, strict=True), 1):
+    for line, ((code, holes, expected), sheet) in enumerate(zip(cases, run.sheets), 1):
         heading, *rest = sheet.strip().splitlines()
         assert heading == code, sheet
         if isinstance(expected, str):
@@ -215,15 +200,14 @@ def check_crew(crew, outcomes):
             all_boards += expected
             outcomes["spliced" if model.splices(expected) else "framed"] += 1
 
-    assert read_cuts(total) == model.cuts(all_boards), total
-    assert ran.returncode == 1, ran.stderr
+    assert read_cuts(run.total) == model.cuts(all_boards), run.total
     numbers = ", ".join(refused_lines)
-    assert ran.stderr == f"wallcode: no cut list for the walls on lines {numbers}\n"
+    assert run.stderr == f"wallcode: no cut list for the walls on lines {numbers}\n"
     if crew.stock:
-        assert order.startswith(f"This leaves out the walls on lines {numbers}.\n"), order
-        assert read_order(order) == model.order(model.cuts(all_boards), crew.stock), order
+        assert run.order.startswith(f"This leaves out the walls on lines {numbers}.\n"), run.order
+        assert read_order(run.order) == model.order(model.cuts(all_boards), crew.stock), run.order
     else:
-        assert not order, order
+        assert not run.order, run.order
 
 
 def check_crews(make_crew):

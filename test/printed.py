@@ -11,13 +11,6 @@ SAW_OUT = re.compile(
 )
 
 
-def split_sheets(output):
-    """Returns what's under each heading."""
-    before_first, *sheets = re.split(r"^== .* ==\n", output, flags=re.MULTILINE)
-    assert not before_first, output
-    return sheets
-
-
 def rows(sheet, title):
     section = sheet[sheet.index(title):].split("\n\n")[0]
     return [re.split(r"  +", line.strip()) for line in section.splitlines()[1:]]
