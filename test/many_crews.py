@@ -5,6 +5,7 @@ The walls lean toward tight fits, on both sides of each limit, so the test also 
 walls have to be framed and which refused.
 """
 
+import re
 import sys
 from collections import Counter
 from fractions import Fraction
@@ -15,12 +16,44 @@ sys.path.insert(0, str(Path(__file__).resolve().parent.parent / "legacy"))
 
 import model
 from harness import inches, rng, run_plan
-from model import Crew, Header, Refused, Stock
+from model import Crew, Header, Reason, Refused, Stock
 from printed import expect_sheet, read_cuts, read_order
 from wallcodes import Dimensions, Opening, Wall, write_code, write_length
 
 CREWS, WALLS = 60, 60
 SIXTEENTH = Fraction(1, 16)
+
+# The model is given placed openings, so it knows nothing of these two reasons.
+CONTRADICTION, ODD_WIDTH = "contradiction", "odd width"
+
+# A wall may have several of these faults, and NOTES.md doesn't say which one is named.
+FAULT_IN_FRAME = "|".join([
+    "the wall is too short for a stud at each end",
+    "the crew's rules have no header as wide as .*",
+    "the header of .* more room below the top plate",
+    "the sill of .* has to be at least .* high",
+    ".* is too small to frame",
+    "for its jacks and king to fit, .*",
+])
+
+# The pattern that the program's explanation has to match, with the refusal's details filled in.
+EXPLANATIONS = {
+    CONTRADICTION: 'the measurements of .* disagree by 1/16": .*',
+    ODD_WIDTH: ".* wide, so a C puts its edges between sixteenths of an inch, .*",
+    Reason.PAST_THE_TOP: ".* past the wall's top",
+    Reason.OVER_LONGEST_WALL: "the crew's longest wall is {limit}",
+    Reason.UNDER_LOWEST_WALL: "the crew's lowest wall is {limit}",
+    Reason.OVER_TALLEST_WALL: "the crew's tallest wall is {limit}",
+    Reason.UNDER_SMALLEST_OPENING: "{opening} is under the crew's smallest opening of {limit}",
+    Reason.NO_ROOM_BETWEEN_PLATES: "the wall is too low for studs between its plates",
+    Reason.NO_HEADER: FAULT_IN_FRAME,
+    Reason.NO_ROOM_FOR_JACKS: FAULT_IN_FRAME,
+    Reason.NO_ROOM_FOR_HEADER: FAULT_IN_FRAME,
+    Reason.NO_ROOM_FOR_SILL: FAULT_IN_FRAME,
+    Reason.NO_ROOM_FOR_STUDS: FAULT_IN_FRAME,
+    Reason.LONGER_THAN_STOCK: "no {lumber} in stock is long enough for {piece} of {length}",
+    Reason.NO_SPLICE: "there's no place to splice {piece}",
+}
 
 
 def near(limits, usual):
@@ -153,7 +186,7 @@ def random_case(name, crew):
         index = rng.randrange(len(holes))
         hole = holes[index]
         wall.openings[index].measurements |= {"L": hole.left, "R": length - hole.right + SIXTEENTH}
-        return write_code(wall), holes, "contradiction"
+        return write_code(wall), holes, Refused(CONTRADICTION)
 
     if holes and rng.random() < 0.05:
         index = rng.randrange(len(holes))
@@ -161,12 +194,21 @@ def random_case(name, crew):
         center = (hole.left + hole.right) / 2
         next_mark = (center // SIXTEENTH + 1) * SIXTEENTH
         wall.openings[index].measurements |= {"L": hole.left, "C": next_mark}
-        return write_code(wall), holes, "odd width" if center % SIXTEENTH else "contradiction"
+        return write_code(wall), holes, Refused(ODD_WIDTH if center % SIXTEENTH else CONTRADICTION)
 
     try:
         return write_code(wall), holes, model.frame(wall, holes, crew)
     except Refused as refusal:
-        return write_code(wall), holes, str(refusal)
+        return write_code(wall), holes, refusal
+
+
+def expect_refusal(sheet, refusal):
+    details = {
+        name: re.escape(value if isinstance(value, str) else write_length(value))
+        for name, value in refusal.details.items()
+    }
+    pattern = EXPLANATIONS[refusal.reason].format(**details)
+    assert re.fullmatch(f".*\n\nNO CUT LIST: ({pattern})", sheet.strip()), (pattern, sheet)
 
 
 def check_crew(crew, outcomes):
@@ -176,24 +218,13 @@ def check_crew(crew, outcomes):
 
     all_boards, refused_lines = [], []
     for line, ((code, holes, expected), sheet) in enumerate(zip(cases, run.sheets), 1):
-        heading, *rest = sheet.strip().splitlines()
-        assert heading == code, sheet
-        if isinstance(expected, str):
-            assert len(rest) == 2 and rest[1].startswith("NO CUT LIST: "), (expected, sheet)
-            assert ("disagree by 1/16" in sheet) == (expected == "contradiction"), sheet
-            assert ("between sixteenths" in sheet) == (expected == "odd width"), sheet
-            if "in stock" in expected or "splice" in expected:
-                assert rest[1] == f"NO CUT LIST: {expected}", (expected, sheet)
-            else:
-                assert "in stock" not in sheet and "splice" not in sheet, (expected, sheet)
-            if "smallest opening" in expected:
-                limit = write_length(crew.smallest_opening)
-                assert rest[1] == f"NO CUT LIST: {expected} of {limit}", (expected, sheet)
-                expected = "under the smallest opening"  # These count as one outcome.
-            else:
-                assert "smallest opening" not in sheet, (expected, sheet)
+        assert sheet.startswith(code + "\n"), sheet
+        if isinstance(expected, Refused):
+            expect_refusal(sheet, expected)
             refused_lines.append(str(line))
-            outcomes[expected] += 1
+            outcomes[expected.reason] += 1
+            if piece := expected.details.get("piece"):
+                outcomes[piece] += 1
         else:
             assert "NO CUT LIST" not in sheet, sheet
             expect_sheet(sheet, holes, expected)
@@ -223,13 +254,17 @@ def check_crews(make_crew):
     return outcomes
 
 
-# The walls have reached every outcome: a frame, a contradiction, a C on an odd width and the
-# model's eleven refusals.
+def expect_reached(outcomes, wanted):
+    missing = [outcome for outcome in wanted if not outcomes[outcome]]
+    assert not missing, f"no wall reached {missing}"
+
+
+# Without stock, many walls are framed, and some are refused for every reason that's possible.
 outcomes = check_crews(random_crew)
-assert len(outcomes) == 14 and outcomes["framed"] > CREWS * WALLS // 3, outcomes
+assert outcomes["framed"] > CREWS * WALLS // 3, outcomes
+expect_reached(outcomes, EXPLANATIONS.keys() - {Reason.LONGER_THAN_STOCK, Reason.NO_SPLICE})
 
 # With stock, many walls are spliced, and some are refused for each plate and for long pieces.
 outcomes = check_crews(stocked_crew)
 assert outcomes["spliced"] > CREWS * WALLS // 10, outcomes
-for cause in ["bottom plate", "top plate 1", "top plate 2", "a stud", "a header"]:
-    assert any(cause in outcome for outcome in outcomes), (cause, outcomes)
+expect_reached(outcomes, ["the bottom plate", "top plate 1", "top plate 2", "a stud", "a header"])

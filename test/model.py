@@ -5,6 +5,7 @@ printed sheets with. It shares no code with the program's framing. Lengths are F
 from bisect import bisect
 from collections import Counter
 from dataclasses import dataclass
+from enum import Enum, auto
 from fractions import Fraction
 from itertools import pairwise
 
@@ -56,13 +57,33 @@ class Board:
     plate: str | None = None  # the plate that it's a piece of, such as "top plate 2"
 
 
+class Reason(Enum):
+    PAST_THE_TOP = auto()
+    OVER_LONGEST_WALL = auto()
+    UNDER_LOWEST_WALL = auto()
+    OVER_TALLEST_WALL = auto()
+    UNDER_SMALLEST_OPENING = auto()
+    NO_ROOM_BETWEEN_PLATES = auto()
+    NO_HEADER = auto()
+    NO_ROOM_FOR_JACKS = auto()
+    NO_ROOM_FOR_HEADER = auto()
+    NO_ROOM_FOR_SILL = auto()
+    NO_ROOM_FOR_STUDS = auto()
+    LONGER_THAN_STOCK = auto()
+    NO_SPLICE = auto()
+
+
 class Refused(Exception):
-    """The crew's rules can't frame the wall."""
+    """The wall can't be framed. The details are what its explanation has to name."""
+
+    def __init__(self, reason, **details):
+        super().__init__(reason, details)
+        self.reason, self.details = reason, details
 
 
-def need(condition, reason):
+def need(condition, reason, **details):
     if not condition:
-        raise Refused(reason)
+        raise Refused(reason, **details)
 
 
 def studs_between(start, end, crew):
@@ -84,7 +105,7 @@ def studs_between(start, end, crew):
 def studs_with_ends(start, end, crew):
     if end - start == crew.thickness:
         return [start]
-    need(end - start >= 2 * crew.thickness, "no room for studs")
+    need(end - start >= 2 * crew.thickness, Reason.NO_ROOM_FOR_STUDS)
     last = end - crew.thickness
     return [start, *studs_between(start + crew.thickness, last, crew), last]
 
@@ -98,39 +119,42 @@ def frame(wall, holes, crew):
 
     thickness = crew.thickness
     ceiling = wall.height - crew.top_plates * thickness
-    need(all(hole.top <= wall.height for hole in holes), "past the top")
-    need(wall.length <= crew.longest_wall, "too long")
-    need(crew.lowest_wall is None or wall.height >= crew.lowest_wall, "below the lowest")
-    need(crew.tallest_wall is None or wall.height <= crew.tallest_wall, "above the tallest")
-    for number, hole in enumerate(holes, 1):
-        for side in (hole.right - hole.left, hole.top - hole.bottom):
-            reason = f"{KINDS[hole.kind]} {number} is under the crew's smallest opening"
-            need(crew.smallest_opening is None or side >= crew.smallest_opening, reason)
-    need(ceiling > thickness, "too low")
+    need(all(hole.top <= wall.height for hole in holes), Reason.PAST_THE_TOP)
+    need(wall.length <= crew.longest_wall, Reason.OVER_LONGEST_WALL, limit=crew.longest_wall)
+    if limit := crew.lowest_wall:
+        need(wall.height >= limit, Reason.UNDER_LOWEST_WALL, limit=limit)
+    if limit := crew.tallest_wall:
+        need(wall.height <= limit, Reason.OVER_TALLEST_WALL, limit=limit)
+    if limit := crew.smallest_opening:
+        for number, hole in enumerate(holes, 1):
+            name = f"{KINDS[hole.kind]} {number}"
+            for side in (hole.right - hole.left, hole.top - hole.bottom):
+                need(side >= limit, Reason.UNDER_SMALLEST_OPENING, opening=name, limit=limit)
+    need(ceiling > thickness, Reason.NO_ROOM_BETWEEN_PLATES)
 
     ends, kings = [0], set()
     for hole in holes:
         width = hole.right - hole.left
         header = crew.header_for(width)
-        need(header, "no header")
+        need(header, Reason.NO_HEADER)
         reach = header.jacks * thickness
         left, right = hole.left - reach, hole.right + reach
         ends += [left, right]
         kings |= {left - thickness, right}
 
-        need(hole.top > thickness, "no room for jacks")
+        need(hole.top > thickness, Reason.NO_ROOM_FOR_JACKS)
         for start in (left, hole.right):
             add("jack", [start + n * thickness for n in range(header.jacks)], hole.top - thickness)
 
         above = ceiling - hole.top - header.depth
-        need(above >= 0, "no room for the header")
+        need(above >= 0, Reason.NO_ROOM_FOR_HEADER)
         add("header", [left] * header.plies, right - left, header.lumber)
         if above > 0:
             add("cripple above", studs_between(left, right, crew), above)
 
         if hole.bottom > 0:
             below = hole.bottom - 2 * thickness
-            need(below >= 0, "no room for the sill")
+            need(below >= 0, Reason.NO_ROOM_FOR_SILL)
             add("sill", [hole.left], width)
             if below > 0:
                 add("cripple below", studs_with_ends(hole.left, hole.right, crew), below)
@@ -153,8 +177,8 @@ def in_inches(length):
 def check_lengths(boards, stock):
     for board in sorted(boards, key=lambda it: (ROLES_AFTER_PLATES.index(it.role), -it.length)):
         if board.length > max(stock.lengths[board.lumber]):
-            piece = f"a {board.role} of {in_inches(board.length)}"
-            raise Refused(f"no {board.lumber} in stock is long enough for {piece}")
+            piece, length = f"a {board.role}", in_inches(board.length)
+            raise Refused(Reason.LONGER_THAN_STOCK, lumber=board.lumber, piece=piece, length=length)
 
 
 def plates(wall, holes, boards, crew):
@@ -178,7 +202,7 @@ def plates(wall, holes, boards, crew):
                 for at in (hole.right, reach)
                 if hole.left <= at <= hole.right and ends[-1] < at <= reach
             ]
-            need(places, f"there's no place to splice {'the ' if name == role else ''}{name}")
+            need(places, Reason.NO_SPLICE, piece=f"the {name}" if name == role else name)
             ends.append(max(places))
 
         for left, right in pairwise([*ends, wall.length]):
