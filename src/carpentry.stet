@@ -3,7 +3,7 @@
 import ./areas { Area }
 import ./crew { HeaderRule, Rules }
 import ./elevations { Elevation, RoughOpening }
-import ./frames { Piece, Role }
+import ./pieces { Piece, Role }
 
 // A header is the one for its opening. Anything else is a single board of the crew's lumber.
 pub spec fn has_right_lumber(piece: Piece, openings: [RoughOpening], rules: Rules) -> Bool {

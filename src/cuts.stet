@@ -1,5 +1,5 @@
 // Counts the boards to cut, for a wall or for a whole house.
-import ./frames { Piece, Role }
+import ./pieces { Piece, Role }
 
 pub data Cut { role: Role, lumber: Text, length: Int }
 

@@ -12,30 +12,9 @@ import ./codes { Wall }
 import ./crew { Count, HeaderRule, Rules }
 import ./elevations { Elevation, RoughOpening }
 import ./lengths { in_feet, in_inches }
+import ./pieces { Piece, Role, board, upright }
 import ./splices
 import ./studs
-
-// A cut list has these in this order.
-pub table Role  | title: Str      | is_upright: Bool {
-  bottom_plate  | "bottom plate"  | false
-  top_plate     | "top plate"     | false
-  stud          | "stud"          | true
-  king          | "king"          | true
-  jack          | "jack"          | true
-  header        | "header"        | false
-  sill          | "sill"          | false
-  cripple_above | "cripple above" | true
-  cripple_below | "cripple below" | true
-}
-
-pub fn Role.is_plate(self) -> Bool { self is :bottom_plate | :top_plate }
-
-// A piece with several plies is that many boards, one behind another.
-pub data Piece { role: Role, area: Area, lumber: Text, plies: Count = 1 }
-
-pub fn Piece.length(self) -> Int {
-  if @role.is_upright { @area.height() } else { @area.width() }
-}
 
 pub type Frame {
   pub readonly elevation: Elevation,
@@ -234,10 +213,6 @@ fn check_lengths(pieces: [Piece], rules: Rules) {
   if too_long.min_by(piece => (Int(piece.role), -piece.length())) is some(first) {
     fail Problem.longer_than_stock(first)
   }
-}
-
-fn board(role: Role, area: Area, rules: Rules) -> Piece {
-  Piece { role, area, lumber: rules.lumber }
 }
 
 // Returns the pieces of one plate, which meet at these joints.
@@ -626,10 +601,6 @@ fn below_window(index: Int, space: Area, rules: Rules) -> List<Piece> {
   proof uprights_are_lumber(cripples, positions, under_sill, rules)
 
   cripples + [sill]
-}
-
-fn upright(role: Role, left: Int, space: Area, rules: Rules) -> Piece {
-  board(role, Area { ..space, left, right: left + rules.thickness }, rules)
 }
 
 proof fn uprights_are_lumber(pieces: [Piece], positions: [Int], row: Area, rules: Rules) {

@@ -1,5 +1,5 @@
 import ./areas { Area }
-import ./frames { Piece }
+import ./pieces { Piece }
 
 const yard = 3 * lengths.foot
 

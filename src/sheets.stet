@@ -3,9 +3,9 @@ import printf
 import unicode
 import ./areas { overlap }
 import ./cuts { Cut, CutList, boards_like }
-import ./frames { Piece }
 import ./lengths { in_feet, in_inches }
 import ./orders { Batch }
+import ./pieces { Piece }
 import ./walls { CheckedWall }
 
 pub fn wall_sheet(checked: CheckedWall) -> Text {

@@ -3,8 +3,8 @@ import ./areas { Area }
 import ./carpentry { are_a_lap_apart, has_long_enough, is_center, is_in_doorway, may_splice }
 import ./crew { Rules }
 import ./elevations { Elevation }
-import ./frames { Piece, Role }
 import ./lengths { Extent }
+import ./pieces { Piece, Role }
 
 // These two return a plate's splices from left to right, or none if a piece has nowhere to end.
 pub fn in_bottom_plate(elevation: Elevation, pieces: [Piece], rules: Rules) -> List<Int>? {
