@@ -1,9 +1,70 @@
 // What the crew's rules ask of a frame's pieces, in terms for the claims on a Frame. None of this
 // runs. It's kept apart from the code that places the pieces, so that one slip can't change both.
-import ./areas { Area }
+import ./areas { Area, is_within, overlap }
 import ./crew { HeaderRule, Rules }
 import ./elevations { Elevation, RoughOpening }
 import ./pieces { Piece, Role }
+import ./studs
+
+pub spec fn is_on_wall(area: Area, elevation: Elevation) -> Bool {
+  0 <= area.left < area.right <= elevation.length
+    and 0 <= area.bottom < area.top <= elevation.height
+}
+
+// The centers of studs on either side of this space would be more than the spacing apart.
+pub spec fn is_too_wide(space: Area, rules: Rules) -> Bool {
+  space.right - space.left + rules.thickness > rules.spacing
+}
+
+pub spec fn meets_lumber(space: Area, pieces: [Piece]) -> Bool {
+  any piece in pieces { overlap(piece.area, space) }
+}
+
+pub spec fn meets_opening(space: Area, openings: [RoughOpening]) -> Bool {
+  any opening in openings { overlap(opening.area, space) }
+}
+
+pub spec fn stay_within(pieces: [Piece], region: Area) -> Bool {
+  every piece in pieces { is_within(piece.area, region) }
+}
+
+pub spec fn lie_apart(pieces: [Piece]) -> Bool {
+  every i in 0..pieces.size {
+    every j in 0..i { not overlap(pieces[j].area, pieces[i].area) }
+  }
+}
+
+pub spec fn stand_across(pieces: [Piece], role: Role, row: Area) -> Bool {
+  every piece in pieces {
+    piece.role == role and piece.area.bottom == row.bottom and piece.area.top == row.top
+  }
+}
+
+pub spec fn leave_no_gap(pieces: [Piece], region: Area, rules: Rules) -> Bool {
+  every space: Area {
+    if is_within(space, region) and is_too_wide(space, rules) { meets_lumber(space, pieces) }
+  }
+}
+
+pub spec fn is_clear_of_plates(hole: Area, inside: Area) -> Bool {
+  hole.top <= inside.top and (hole.bottom <= 0 or inside.bottom <= hole.bottom)
+}
+
+pub spec fn is_filled(
+  region: Area,
+  pieces: [Piece],
+  openings: [RoughOpening],
+  rules: Rules,
+) -> Bool {
+  stay_within(pieces, region)
+    and lie_apart(pieces)
+    and every piece in pieces { not meets_opening(piece.area, openings) }
+    and every space: Area {
+      if is_within(space, region) and is_too_wide(space, rules) {
+        meets_lumber(space, pieces) or meets_opening(space, openings)
+      }
+    }
+}
 
 // A header is the one for its opening. Anything else is a single board of the crew's lumber.
 pub spec fn has_right_lumber(piece: Piece, openings: [RoughOpening], rules: Rules) -> Bool {
@@ -21,6 +82,10 @@ pub spec fn is_plain_board(piece: Piece, rules: Rules) -> Bool {
     :bottom_plate | :top_plate | :sill => area.top - area.bottom == rules.thickness
     :header => false
   }
+}
+
+pub spec fn are_plain_boards(pieces: [Piece], rules: Rules) -> Bool {
+  every piece in pieces { is_plain_board(piece, rules) }
 }
 
 // The claims on header_for say which rule this is.
@@ -75,6 +140,14 @@ pub spec fn has_plate_at(pieces: [Piece], role: Role, at: Int, bottom: Int) -> B
 pub spec fn has_long_enough(rules: Rules, lumber: Str, length: Int) -> Bool {
   if rules.stock is some(stock) {
     stock.boards.get(lumber) is some(boards) and any board in boards { length <= board }
+  }
+}
+
+pub spec fn fit_stock(pieces: [Piece], rules: Rules) -> Bool {
+  every piece in pieces {
+    area = piece.area
+    length = if piece.role.is_upright { area.top - area.bottom } else { area.right - area.left }
+    has_long_enough(rules, piece.lumber, length)
   }
 }
 
@@ -152,6 +225,21 @@ pub spec fn is_framed(hole: Area, pieces: [Piece], ceiling: Int, rules: Rules) -
     and has_bay(pieces, hole, header, rules)
     and has_king(pieces, bay_left(hole, header, rules) - rules.thickness, ceiling, rules)
     and has_king(pieces, bay_right(hole, header, rules), ceiling, rules)
+}
+
+// The opening is framed, apart from a right king at the edge, which comes with the next stretch.
+pub spec fn is_framed_up_to(
+  edge: Int,
+  hole: Area,
+  pieces: [Piece],
+  inside: Area,
+  rules: Rules,
+) -> Bool {
+  header_rule(hole, rules) is some(header)
+    and has_bay(pieces, hole, header, rules)
+    and has_king(pieces, bay_left(hole, header, rules) - rules.thickness, inside.top, rules)
+    and (bay_right(hole, header, rules) == edge > 0
+      or has_king(pieces, bay_right(hole, header, rules), inside.top, rules))
 }
 
 pub spec fn has_king(pieces: [Piece], left: Int, ceiling: Int, rules: Rules) -> Bool {
@@ -252,4 +340,25 @@ pub proof fn stays_framed(
 ) {
   require is_framed(hole, middle, ceiling, rules)
   claim is_framed(hole, first + middle + last, ceiling, rules)
+}
+
+// Uprights whose positions keep to the spacing leave no gap in their row.
+pub proof fn uprights_are_lumber(pieces: [Piece], positions: [Int], row: Area, rules: Rules) {
+  require pieces.size == positions.size
+  require every i, left in positions {
+    area = pieces[i].area
+    area.left == left
+      and area.right == left + rules.thickness
+      and area.bottom == row.bottom
+      and area.top == row.top
+  }
+
+  require studs.keep_spacing(positions, row.left, row.right, rules)
+  claim leave_no_gap(pieces, row, rules)
+
+  prove every space: Area {
+    if is_within(space, row) and is_too_wide(space, rules) { meets_lumber(space, pieces) }
+  } by {
+    prove studs.reach_into(positions, space.left, space.right, rules)
+  }
 }

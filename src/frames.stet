@@ -5,12 +5,14 @@
 // an opening has jacks that carry a header, a sill, and short studs called cripples.
 import ./areas { Area, is_within, overlap }
 import ./carpentry {
-  bay_left, bay_right, ceiling_of, has_king, has_plate, has_post, has_right_lumber, has_upright,
-  is_framed, is_header, is_in_bay, is_in_place, is_plain_board,
+  are_plain_boards, bay_right, ceiling_of, fit_stock, has_king, has_plate, has_post,
+  has_right_lumber, has_upright, is_clear_of_plates, is_filled, is_framed, is_framed_up_to,
+  is_header, is_in_bay, is_in_place, is_on_wall, is_plain_board, is_too_wide, leave_no_gap,
+  lie_apart, meets_lumber, meets_opening, stand_across, stay_within, uprights_are_lumber,
 }
 import ./codes { Wall }
 import ./crew { Count, HeaderRule, Rules }
-import ./elevations { Elevation, RoughOpening }
+import ./elevations { Elevation }
 import ./lengths { in_feet, in_inches }
 import ./pieces { Piece, Role, board, upright }
 import ./splices
@@ -72,58 +74,6 @@ pub type Frame {
   claim every piece in @pieces { carpentry.starts_soundly(piece, @pieces, @elevation, @rules) }
   // Splices in neighboring top plates are at least a lap apart.
   claim carpentry.are_lapped(@pieces, @rules)
-
-spec fn is_on_wall(area: Area, elevation: Elevation) -> Bool {
-  0 <= area.left < area.right <= elevation.length
-    and 0 <= area.bottom < area.top <= elevation.height
-}
-
-// The centers of studs on either side of this space would be more than the spacing apart.
-spec fn is_too_wide(space: Area, rules: Rules) -> Bool {
-  space.right - space.left + rules.thickness > rules.spacing
-}
-
-spec fn meets_lumber(space: Area, pieces: [Piece]) -> Bool {
-  any piece in pieces { overlap(piece.area, space) }
-}
-
-spec fn meets_opening(space: Area, openings: [RoughOpening]) -> Bool {
-  any opening in openings { overlap(opening.area, space) }
-}
-
-spec fn stay_within(pieces: [Piece], region: Area) -> Bool {
-  every piece in pieces { is_within(piece.area, region) }
-}
-
-spec fn lie_apart(pieces: [Piece]) -> Bool {
-  every i in 0..pieces.size {
-    every j in 0..i { not overlap(pieces[j].area, pieces[i].area) }
-  }
-}
-
-spec fn are_plain_boards(pieces: [Piece], rules: Rules) -> Bool {
-  every piece in pieces { is_plain_board(piece, rules) }
-}
-
-spec fn fit_stock(pieces: [Piece], rules: Rules) -> Bool {
-  every piece in pieces {
-    area = piece.area
-    length = if piece.role.is_upright { area.top - area.bottom } else { area.right - area.left }
-    carpentry.has_long_enough(rules, piece.lumber, length)
-  }
-}
-
-spec fn stand_across(pieces: [Piece], role: Role, row: Area) -> Bool {
-  every piece in pieces {
-    piece.role == role and piece.area.bottom == row.bottom and piece.area.top == row.top
-  }
-}
-
-spec fn leave_no_gap(pieces: [Piece], region: Area, rules: Rules) -> Bool {
-  every space: Area {
-    if is_within(space, region) and is_too_wide(space, rules) { meets_lumber(space, pieces) }
-  }
-}
 
 // Why the crew's rules can't frame a wall. Each index is an opening's.
 pub type Problem =
@@ -295,36 +245,6 @@ fn top_plates(region: Area, middle: [Piece], rules: Rules) -> List<Piece> {
   }
 
   pieces
-}
-
-spec fn is_clear_of_plates(hole: Area, inside: Area) -> Bool {
-  hole.top <= inside.top and (hole.bottom <= 0 or inside.bottom <= hole.bottom)
-}
-
-spec fn is_filled(region: Area, pieces: [Piece], openings: [RoughOpening], rules: Rules) -> Bool {
-  stay_within(pieces, region)
-    and lie_apart(pieces)
-    and every piece in pieces { not meets_opening(piece.area, openings) }
-    and every space: Area {
-      if is_within(space, region) and is_too_wide(space, rules) {
-        meets_lumber(space, pieces) or meets_opening(space, openings)
-      }
-    }
-}
-
-// The opening is framed, apart from a right king at the edge, which comes with the next stretch.
-spec fn is_framed_up_to(
-  edge: Int,
-  hole: Area,
-  pieces: [Piece],
-  inside: Area,
-  rules: Rules,
-) -> Bool {
-  carpentry.header_rule(hole, rules) is some(header)
-    and carpentry.has_bay(pieces, hole, header, rules)
-    and has_king(pieces, bay_left(hole, header, rules) - rules.thickness, inside.top, rules)
-    and (bay_right(hole, header, rules) == edge > 0
-      or has_king(pieces, bay_right(hole, header, rules), inside.top, rules))
 }
 
 // Returns everything between the plates.
@@ -601,26 +521,6 @@ fn below_window(index: Int, space: Area, rules: Rules) -> List<Piece> {
   proof uprights_are_lumber(cripples, positions, under_sill, rules)
 
   cripples + [sill]
-}
-
-proof fn uprights_are_lumber(pieces: [Piece], positions: [Int], row: Area, rules: Rules) {
-  require pieces.size == positions.size
-  require every i, left in positions {
-    area = pieces[i].area
-    area.left == left
-      and area.right == left + rules.thickness
-      and area.bottom == row.bottom
-      and area.top == row.top
-  }
-
-  require studs.leave_no_gap(positions, row.left, row.right, rules)
-  claim leave_no_gap(pieces, row, rules)
-
-  prove every space: Area {
-    if is_within(space, row) and is_too_wide(space, rules) { meets_lumber(space, pieces) }
-  } by {
-    prove studs.has_upright(positions, space.left, space.right, rules)
-  }
 }
 
 pub fn Problem.explanation(self, wall: Wall, rules: Rules) -> Text {

@@ -14,7 +14,7 @@ pub fn including_ends(from: Int, to: Int, rules: Rules) -> List<Int> {
   require has_room(from, to, rules)
   claim stand_apart(result, from, to, rules)
   claim result.has(from) and result.has(to - rules.thickness)
-  claim leave_no_gap(result, from, to, rules)
+  claim keep_spacing(result, from, to, rules)
   claim follow_layout(result, from + rules.thickness, to - rules.thickness, rules)
   claim result.size < 2
     or are_needed(result[1..result.size - 1], from + rules.thickness, to - rules.thickness, rules)
@@ -27,14 +27,14 @@ pub fn including_ends(from: Int, to: Int, rules: Rules) -> List<Int> {
 // Fills a stretch that already has an upright on either side.
 pub fn between(from: Int, to: Int, rules: Rules) -> List<Int> {
   claim stand_apart(result, from, to, rules)
-  claim leave_no_gap(result, from, to, rules)
+  claim keep_spacing(result, from, to, rules)
   claim follow_layout(result, from, to, rules) and are_needed(result, from, to, rules)
 
   widest_gap = rules.spacing - rules.thickness
   last = to - rules.thickness
   var positions = List<Int>(), edge = from
   loop {
-    invariant leave_no_gap(positions, from, edge, rules)
+    invariant keep_spacing(positions, from, edge, rules)
     invariant every left: Int {
       if is_on_layout(left, rules) and from <= left < edge and left <= last { positions.has(left) }
     }
@@ -105,14 +105,15 @@ pub spec fn stand_apart(positions: [Int], from: Int, to: Int, rules: Rules) -> B
 }
 
 // Any part of the stretch that's wider than the gap between two layout studs has an upright in it.
-pub spec fn leave_no_gap(positions: [Int], from: Int, to: Int, rules: Rules) -> Bool {
+pub spec fn keep_spacing(positions: [Int], from: Int, to: Int, rules: Rules) -> Bool {
   every left: Int, right: Int {
     if from <= left and right <= to and right - left > rules.spacing - rules.thickness {
-      has_upright(positions, left, right, rules)
+      reach_into(positions, left, right, rules)
     }
   }
 }
 
-pub spec fn has_upright(positions: [Int], left: Int, right: Int, rules: Rules) -> Bool {
+// At least one of the uprights is wholly or partly between left and right.
+pub spec fn reach_into(positions: [Int], left: Int, right: Int, rules: Rules) -> Bool {
   any position in positions { left < position + rules.thickness and position < right }
 }
