@@ -5,6 +5,19 @@ import ./crew { HeaderRule, Rules }
 import ./elevations { Elevation, RoughOpening }
 import ./pieces { Piece, Role }
 import ./studs
+import ./wall_limits { WallLimits }
+
+pub spec fn is_within_limits(elevation: Elevation, limits: WallLimits) -> Bool {
+  (if limits.longest_wall is some(longest) { elevation.length <= longest })
+    and (if limits.lowest_wall is some(lowest) { lowest <= elevation.height })
+    and (if limits.tallest_wall is some(tallest) { elevation.height <= tallest })
+    and if limits.smallest_opening is some(smallest) {
+      every opening in elevation.openings {
+        area = opening.area
+        area.right - area.left >= smallest and area.top - area.bottom >= smallest
+      }
+    }
+}
 
 pub spec fn is_on_wall(area: Area, elevation: Elevation) -> Bool {
   0 <= area.left < area.right <= elevation.length

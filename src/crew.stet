@@ -3,6 +3,7 @@ import ./comments { has_content, is_blank_or_comment }
 import ./lengths { Extent, Length, foot, in_feet, in_inches }
 import ./rule_lines { gives_header, gives_length, gives_lumber, gives_stock, gives_top_plates }
 import ./stocks { BoardLength, BoardLengths, PlateLap, Stock }
+import ./wall_limits { WallLimits }
 
 // Anything more is taken for a slip, such as 16' for 16.
 const max_spacing = 4 * foot
@@ -15,13 +16,10 @@ pub data Rules {
   lumber: Text,      // what everything but a header is cut from
   thickness: Extent,
   top_plates: Count,
-  longest_wall: Extent,
-  lowest_wall: Extent?,  // These two limit a wall's height, plates included.
-  tallest_wall: Extent?,
-  smallest_opening: Extent?,  // This limits both its width and its height.
+  limits: WallLimits,
   headers: List<HeaderRule>,
   stock: Stock?,  // Without it, plates are whole and no lumber is ordered.
-} where spacing >= 2 * thickness
+} where spacing >= 2 * thickness and limits.longest_wall is not none
 
 // How to frame openings up to a width.
 pub data HeaderRule { widest: Extent, lumber: Text, depth: Extent, plies: Count, jacks: Count }
@@ -45,10 +43,7 @@ type Draft {
   spacing: Spacing? = none,
   lumber: (Text, Extent)? = none,
   top_plates: Count? = none,
-  longest_wall: Extent? = none,
-  lowest_wall: Extent? = none,
-  tallest_wall: Extent? = none,
-  smallest_opening: Extent? = none,
+  limits: WallLimits = WallLimits {},
   headers: List<HeaderRule> = [],
   boards: Map<Text, BoardLengths> = Map(),
   kerf: Length? = none,
@@ -63,10 +58,7 @@ pub fn parse(text: Str) -> Rules {
       spacing: result.spacing,
       lumber: (result.lumber, result.thickness),
       top_plates: result.top_plates,
-      longest_wall: result.longest_wall,
-      lowest_wall: result.lowest_wall,
-      tallest_wall: result.tallest_wall,
-      smallest_opening: result.smallest_opening,
+      limits: result.limits,
       headers: result.headers,
       boards: result.stock?.boards else Map(),
       kerf: result.stock?.kerf,
@@ -99,15 +91,15 @@ pub fn parse(text: Str) -> Rules {
   spacing = draft.spacing else fail missing("spacing 16")
   (lumber, thickness) = draft.lumber else fail missing("lumber 2x4 thickness 1-1/2")
   top_plates = draft.top_plates else fail missing("top-plates 2")
-  longest_wall = draft.longest_wall else fail missing("longest-wall 60'")
+  if draft.limits.longest_wall is none { fail missing("longest-wall 60'") }
 
   // Any closer, and a gap could be too wide while it had no room for another stud.
   if spacing < 2 * thickness {
     fail BadRules { explanation: "the spacing has to be at least twice the lumber's thickness" }
   }
 
-  if draft.lowest_wall is some(lowest)
-      and draft.tallest_wall is some(tallest)
+  if draft.limits.lowest_wall is some(lowest)
+      and draft.limits.tallest_wall is some(tallest)
       and lowest > tallest {
     fail BadRules { explanation: "`lowest-wall` can't be above `tallest-wall`" }
   }
@@ -118,10 +110,7 @@ pub fn parse(text: Str) -> Rules {
     lumber,
     thickness,
     top_plates,
-    longest_wall,
-    lowest_wall: draft.lowest_wall,
-    tallest_wall: draft.tallest_wall,
-    smallest_opening: draft.smallest_opening,
+    limits: draft.limits,
     headers: draft.headers,
     stock,
   }
@@ -149,14 +138,15 @@ spec fn Draft.is_read_from(self, lines: [Str]) -> Bool {
     and (@spacing is none or any line in lines { gives_length(line, "spacing", @spacing) })
     and (@lumber is none or any line in lines { gives_lumber(line, @lumber) })
     and (@top_plates is none or any line in lines { gives_top_plates(line, @top_plates) })
-    and (@longest_wall is none
-      or any line in lines { gives_length(line, "longest-wall", @longest_wall) })
-    and (@lowest_wall is none
-      or any line in lines { gives_length(line, "lowest-wall", @lowest_wall) })
-    and (@tallest_wall is none
-      or any line in lines { gives_length(line, "tallest-wall", @tallest_wall) })
-    and (@smallest_opening is none
-      or any line in lines { gives_length(line, "smallest-opening", @smallest_opening) })
+    and (@limits.longest_wall is none
+      or any line in lines { gives_length(line, "longest-wall", @limits.longest_wall) })
+    and (@limits.lowest_wall is none
+      or any line in lines { gives_length(line, "lowest-wall", @limits.lowest_wall) })
+    and (@limits.tallest_wall is none
+      or any line in lines { gives_length(line, "tallest-wall", @limits.tallest_wall) })
+    and (@limits.smallest_opening is none or any line in lines {
+      gives_length(line, "smallest-opening", @limits.smallest_opening)
+    })
     and every header in @headers {
       any line in lines { gives_header(line, header) }
     }
@@ -171,10 +161,10 @@ spec fn Draft.follows(self, line: Str) -> Bool {
   gives_length(line, "spacing", @spacing)
     or gives_lumber(line, @lumber)
     or gives_top_plates(line, @top_plates)
-    or gives_length(line, "longest-wall", @longest_wall)
-    or gives_length(line, "lowest-wall", @lowest_wall)
-    or gives_length(line, "tallest-wall", @tallest_wall)
-    or gives_length(line, "smallest-opening", @smallest_opening)
+    or gives_length(line, "longest-wall", @limits.longest_wall)
+    or gives_length(line, "lowest-wall", @limits.lowest_wall)
+    or gives_length(line, "tallest-wall", @limits.tallest_wall)
+    or gives_length(line, "smallest-opening", @limits.smallest_opening)
     or any header in @headers { gives_header(line, header) }
     or any lumber, boards in @boards { gives_stock(line, lumber, boards) }
     or gives_length(line, "kerf", @kerf)
@@ -199,15 +189,18 @@ fn Draft.add(edit self, line: Str) {
       and (@lumber == was.lumber or was.lumber is none and gives_lumber(line, @lumber))
       and (@top_plates == was.top_plates
         or was.top_plates is none and gives_top_plates(line, @top_plates))
-      and (@longest_wall == was.longest_wall
-        or was.longest_wall is none and gives_length(line, "longest-wall", @longest_wall))
-      and (@lowest_wall == was.lowest_wall
-        or was.lowest_wall is none and gives_length(line, "lowest-wall", @lowest_wall))
-      and (@tallest_wall == was.tallest_wall
-        or was.tallest_wall is none and gives_length(line, "tallest-wall", @tallest_wall))
-      and (@smallest_opening == was.smallest_opening
-        or was.smallest_opening is none
-          and gives_length(line, "smallest-opening", @smallest_opening))
+      and (@limits.longest_wall == was.limits.longest_wall
+        or was.limits.longest_wall is none
+          and gives_length(line, "longest-wall", @limits.longest_wall))
+      and (@limits.lowest_wall == was.limits.lowest_wall
+        or was.limits.lowest_wall is none
+          and gives_length(line, "lowest-wall", @limits.lowest_wall))
+      and (@limits.tallest_wall == was.limits.tallest_wall
+        or was.limits.tallest_wall is none
+          and gives_length(line, "tallest-wall", @limits.tallest_wall))
+      and (@limits.smallest_opening == was.limits.smallest_opening
+        or was.limits.smallest_opening is none
+          and gives_length(line, "smallest-opening", @limits.smallest_opening))
       and (every header in was.headers { @headers.has(header) })
       and (every header in @headers { was.headers.has(header) or gives_header(line, header) })
       and (every lumber, boards in was.boards { @boards.get(lumber) == boards })
@@ -225,10 +218,11 @@ fn Draft.add(edit self, line: Str) {
     ["lumber", name, "thickness", length] =>
       set_once(edit @lumber, (name, lengths.parse_extent(length)))
     ["top-plates", count] => set_once(edit @top_plates, parse_count(count))
-    ["longest-wall", length] => set_once(edit @longest_wall, lengths.parse_extent(length))
-    ["lowest-wall", length] => set_once(edit @lowest_wall, lengths.parse_extent(length))
-    ["tallest-wall", length] => set_once(edit @tallest_wall, lengths.parse_extent(length))
-    ["smallest-opening", length] => set_once(edit @smallest_opening, lengths.parse_extent(length))
+    ["longest-wall", length] => set_once(edit @limits.longest_wall, lengths.parse_extent(length))
+    ["lowest-wall", length] => set_once(edit @limits.lowest_wall, lengths.parse_extent(length))
+    ["tallest-wall", length] => set_once(edit @limits.tallest_wall, lengths.parse_extent(length))
+    ["smallest-opening", length] =>
+      set_once(edit @limits.smallest_opening, lengths.parse_extent(length))
     ["header", "up-to", widest, "lumber", lumber, "depth", depth, "plies", plies, "jacks", jacks] =>
       @add_header(HeaderRule {
         widest: lengths.parse_extent(widest),

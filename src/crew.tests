@@ -8,10 +8,7 @@ expect parse(basic_rules + height_limits) == Rules {
   lumber: "2x4",
   thickness: 24,
   top_plates: 2,
-  longest_wall: 11_520,
-  lowest_wall: 384,
-  tallest_wall: 3072,
-  smallest_opening: none,
+  limits: WallLimits { longest_wall: 11_520, lowest_wall: 384, tallest_wall: 3072 },
   headers: [
     HeaderRule { widest: 768, lumber: "2x6", depth: 88, plies: 2, jacks: 1 },
     HeaderRule { widest: 1536, lumber: "2x10", depth: 148, plies: 2, jacks: 2 },
@@ -19,8 +16,10 @@ expect parse(basic_rules + height_limits) == Rules {
   stock: none,
 }
 
-expect parse(example_file)
-  == Rules { ..parse(basic_with_stock + height_limits), smallest_opening: 160 }
+expect parse(example_file) == Rules {
+  ..parse(basic_with_stock),
+  limits: WallLimits { ..parse(basic_rules + height_limits).limits, smallest_opening: 160 },
+}
 
 test "a header is chosen by width, whatever the order of the lines" {
   rules = parse("{basic_rules}header up-to 2' lumber 2x4 depth 3-1/2 plies 2 jacks 1")
@@ -64,10 +63,7 @@ test "a crew's own rules aren't moved toward the usual ones" {
     lumber: "2x6",
     thickness: 25,
     top_plates: 1,
-    longest_wall: 3840,
-    lowest_wall: none,
-    tallest_wall: none,
-    smallest_opening: none,
+    limits: WallLimits { longest_wall: 3840 },
     headers: [HeaderRule { widest: 576, lumber: "LVL", depth: 116, plies: 3, jacks: 4 }],
     stock: none,
   }

@@ -7,13 +7,14 @@ import ./areas { Area, is_within, overlap }
 import ./carpentry {
   are_plain_boards, bay_right, ceiling_of, fit_stock, has_king, has_plate, has_post,
   has_right_lumber, has_upright, is_clear_of_plates, is_filled, is_framed, is_framed_up_to,
-  is_header, is_in_bay, is_in_place, is_on_wall, is_plain_board, is_too_wide, leave_no_gap,
-  lie_apart, meets_lumber, meets_opening, stand_across, stay_within, uprights_are_lumber,
+  is_header, is_in_bay, is_in_place, is_on_wall, is_plain_board, is_too_wide, is_within_limits,
+  leave_no_gap, lie_apart, meets_lumber, meets_opening, stand_across, stay_within,
+  uprights_are_lumber,
 }
 import ./codes { Wall }
 import ./crew { Count, HeaderRule, Rules }
 import ./elevations { Elevation }
-import ./lengths { in_feet, in_inches }
+import ./lengths { in_inches }
 import ./pieces { Piece, Role, board, upright }
 import ./splices
 import ./studs
@@ -23,16 +24,8 @@ pub type Frame {
   pub readonly rules: Rules,
   pub readonly pieces: List<Piece>,
 }
-  // The wall's height is within the crew's limits.
-  claim if @rules.lowest_wall is some(lowest) { lowest <= @elevation.height }
-  claim if @rules.tallest_wall is some(tallest) { @elevation.height <= tallest }
-  // No opening is narrower or lower than the crew's smallest.
-  claim if @rules.smallest_opening is some(smallest) {
-    every opening in @elevation.openings {
-      area = opening.area
-      area.right - area.left >= smallest and area.top - area.bottom >= smallest
-    }
-  }
+  // The wall and its openings are within the crew's limits.
+  claim is_within_limits(@elevation, @rules.limits)
   // Nothing passes through an opening, apart from the bottom plate across a doorway.
   claim every piece in @pieces {
     every opening in @elevation.openings {
@@ -77,10 +70,6 @@ pub type Frame {
 
 // Why the crew's rules can't frame a wall. Each index is an opening's.
 pub type Problem =
-  | wall_too_long
-  | below_lowest_wall(limit: Int)
-  | above_tallest_wall(limit: Int)
-  | under_smallest_opening(index: Int, limit: Int)
   | wall_too_short
   | wall_too_low
   | no_header(index: Int)
@@ -98,24 +87,8 @@ pub fn Problem.is_about_stock(self) -> Bool {
 }
 
 pub fn frame(elevation: Elevation, rules: Rules) -> Frame {
+  proved require is_within_limits(elevation, rules.limits)
   claim if succeeds { result.elevation == elevation and result.rules == rules }
-
-  if elevation.length > rules.longest_wall { fail Problem.wall_too_long }
-  if rules.lowest_wall is some(limit) and elevation.height < limit {
-    fail Problem.below_lowest_wall(limit)
-  }
-
-  if rules.tallest_wall is some(limit) and elevation.height > limit {
-    fail Problem.above_tallest_wall(limit)
-  }
-
-  if rules.smallest_opening is some(limit) {
-    for index, opening in elevation.openings {
-      if min(opening.area.width(), opening.area.height()) < limit {
-        fail Problem.under_smallest_opening(index, limit)
-      }
-    }
-  }
 
   // This is the space between the plates.
   inside = Area {
@@ -525,11 +498,6 @@ fn below_window(index: Int, space: Area, rules: Rules) -> List<Piece> {
 
 pub fn Problem.explanation(self, wall: Wall, rules: Rules) -> Text {
   match self {
-    :wall_too_long => "the crew's longest wall is {in_feet(rules.longest_wall)}"
-    :below_lowest_wall(limit) => "the crew's lowest wall is {in_feet(limit)}"
-    :above_tallest_wall(limit) => "the crew's tallest wall is {in_feet(limit)}"
-    :under_smallest_opening(index, limit) =>
-      "{wall.opening_name(index)} is under the crew's smallest opening of {in_feet(limit)}"
     :wall_too_short => "the wall is too short for a stud at each end"
     :wall_too_low => "the wall is too low for studs between its plates"
     :no_header(index) => "the crew's rules have no header as wide as {wall.opening_name(index)}"

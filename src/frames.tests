@@ -1,6 +1,7 @@
 import ./sample_frames { explanation, frame_of }
 import ./sample_rules { amended, basic_rules, basic_with_stock }
 import ./samples { Sketch }
+import ./wall_limits { WallLimits }
 import ./walls
 
 // Lists the pieces in a role, each as its left face, its bottom, its width and its height.
@@ -52,8 +53,6 @@ test "a header or a sill that touches a plate has no cripples" {
 }
 
 test "a wall that can't be framed is explained" {
-  expect explanation("60'x96") == "framed"
-  expect explanation("60'1/16x96") == "the crew's longest wall is 60'"
   expect explanation("2x96") == "the wall is too short for a stud at each end"
   expect explanation("96x4-1/2") == "the wall is too low for studs between its plates"
   expect explanation("200x96 | D97x80 L9") == "the crew's rules have no header as wide as door 1"
@@ -68,22 +67,6 @@ test "a wall that can't be framed is explained" {
     == `for its jacks and king to fit, door 1 has to be 1/2" farther from the wall's right end`
   expect explanation("96x96 | D30x80 L9 | D30x80 P5")
     == `for its jacks and king to fit, door 2 has to be 1" farther from door 1`
-}
-
-test "each limit on height holds without the other" {
-  (only_lowest, only_tallest) = ("{basic_rules}lowest-wall 30", "{basic_rules}tallest-wall 30")
-  expect explanation("16'x8", only_lowest) == `the crew's lowest wall is 2'6"`
-  expect explanation("16'x97'", only_lowest) == "framed"
-  expect explanation("16'x8", only_tallest) == "framed"
-  expect explanation("16'x97'", only_tallest) == `the crew's tallest wall is 2'6"`
-}
-
-test "an opening may be as narrow and as low as the crew's smallest, but no less" {
-  rules = "{basic_rules}smallest-opening 14-1/2"
-  (kind, sill, name) = each(("D", "", "door"), ("W", "S40", "window"))
-  expect explanation("96x96 | {kind}14-1/2x14-1/2 {sill} L9", rules) == "framed"
-  expect explanation("96x96 | {kind}{each("14-7/16x30", "30x14-7/16")} {sill} L9", rules)
-    == "{name} 1 is under the crew's smallest opening of 1'2-1/2\""
 }
 
 test "a piece may be as long as its lumber's longest board, but no longer" {
@@ -118,7 +101,13 @@ test "a wall with room is framed, with no piece inside another or hanging loose"
   spacing: Spacing,
   top_plates: Plates,
 ) {
-  rules = Rules { ..crew.parse(basic_rules), thickness, spacing, top_plates, longest_wall: 20_000 }
+  rules = Rules {
+    ..crew.parse(basic_rules),
+    thickness,
+    spacing,
+    top_plates,
+    limits: WallLimits { longest_wall: 20_000 },
+  }
 
   var sound = sketch.roomy(6, rules)
   for edit opening in sound.openings {

@@ -41,6 +41,10 @@ pub fn work_out(code: Str, rules: Rules) -> CheckedWall {
   }
 
   compare_with_old_reader(code, wall, elevation.openings)
+  rules.limits.check(elevation) catch breach {
+    fail Refusal { explanation: breach.explanation(wall) }
+  }
+
   frame = frames.frame(elevation, rules) catch problem {
     // Every other refusal comes before those about stock, even the old writer's.
     if problem.is_about_stock() { _ = rewrite(wall) }
