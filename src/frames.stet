@@ -11,10 +11,9 @@ import ./carpentry {
   leave_no_gap, lie_apart, meets_lumber, meets_opening, stand_across, stay_within,
   uprights_are_lumber,
 }
-import ./codes { Wall }
 import ./crew { Count, HeaderRule, Rules }
 import ./elevations { Elevation }
-import ./lengths { in_inches }
+import ./faults { Misfit, ShortStock }
 import ./pieces { Piece, Role, board, upright }
 import ./splices
 import ./studs
@@ -68,24 +67,6 @@ pub type Frame {
   // Splices in neighboring top plates are at least a lap apart.
   claim carpentry.are_lapped(@pieces, @rules)
 
-// Why the crew's rules can't frame a wall. Each index is an opening's.
-pub type Problem =
-  | wall_too_short
-  | wall_too_low
-  | no_header(index: Int)
-  | no_room_for_header(index: Int, shortfall: Int)
-  | no_room_for_sill(index: Int)
-  | opening_too_small(index: Int)
-  | no_room_before(index: Int, shortfall: Int)
-  | no_room_after(index: Int, shortfall: Int)
-  | longer_than_stock(Piece)
-  | no_bottom_splice
-  | no_top_splice(layer: Int)
-
-pub fn Problem.is_about_stock(self) -> Bool {
-  self is :longer_than_stock(_) | :no_bottom_splice | :no_top_splice(_)
-}
-
 pub fn frame(elevation: Elevation, rules: Rules) -> Frame {
   proved require is_within_limits(elevation, rules.limits)
   claim if succeeds { result.elevation == elevation and result.rules == rules }
@@ -98,13 +79,13 @@ pub fn frame(elevation: Elevation, rules: Rules) -> Frame {
     top: elevation.height - rules.top_plates * rules.thickness,
   }
 
-  if inside.top <= inside.bottom { fail Problem.wall_too_low }
+  if inside.top <= inside.bottom { fail Misfit.no_room_between_plates }
 
   middle = fill(inside, elevation, rules)
   check_lengths(middle, rules)
 
   // The bottom plate runs across doorways, to hold the wall together until it stands.
-  joints = splices.in_bottom_plate(elevation, middle, rules) else fail Problem.no_bottom_splice
+  joints = splices.in_bottom_plate(elevation, middle, rules) else fail ShortStock.for_bottom_plate
   bottom = plate(:bottom_plate, Area { ..inside, bottom: 0, top: inside.bottom }, joints, rules)
   top = top_plates(Area { ..inside, bottom: inside.top, top: elevation.height }, middle, rules)
   prove every space: Area {
@@ -134,7 +115,7 @@ fn check_lengths(pieces: [Piece], rules: Rules) {
   stock = rules.stock else return
   too_long = pieces.filter(piece => not stock.can_supply(piece.lumber, piece.length()))
   if too_long.min_by(piece => (Int(piece.role), -piece.length())) is some(first) {
-    fail Problem.longer_than_stock(first)
+    fail ShortStock.for_piece(first)
   }
 }
 
@@ -211,7 +192,7 @@ fn top_plates(region: Area, middle: [Piece], rules: Rules) -> List<Piece> {
     }
 
     joints = splices.in_top_plate(region.right, middle, joints, rules)
-      else fail Problem.no_top_splice(layer)
+      else fail ShortStock.for_top_plate(layer)
     strip = Area { ..region, bottom, top: bottom + rules.thickness }
     pieces.append(plate(:top_plate, strip, joints, rules))
     bottom += rules.thickness
@@ -269,7 +250,7 @@ fn fill(inside: Area, elevation: Elevation, rules: Rules) -> List<Piece> {
       is_framed_up_to(edge, done.area, pieces, inside, rules)
     }
 
-    header = rules.header_for(opening.area.width()) else fail Problem.no_header(index)
+    header = rules.header_for(opening.area.width()) else fail Misfit.no_header(index)
     jacks_width = header.jacks * rules.thickness
     bay = Area {
       ..inside,
@@ -278,7 +259,7 @@ fn fill(inside: Area, elevation: Elevation, rules: Rules) -> List<Piece> {
     }
 
     if not studs.has_room(edge, bay.left, rules) {
-      fail Problem.no_room_before(index, shortfall(bay.left - edge, rules))
+      fail Misfit.no_room_before(index, shortfall(bay.left - edge, rules))
     }
 
     pieces.append(solid_stretch(Area { ..inside, left: edge, right: bay.left }, inside, rules))
@@ -296,8 +277,8 @@ fn fill(inside: Area, elevation: Elevation, rules: Rules) -> List<Piece> {
   }
 
   if not studs.has_room(edge, inside.right, rules) {
-    if elevation.openings.is_empty() { fail Problem.wall_too_short }
-    fail Problem.no_room_after(elevation.openings.size - 1, shortfall(inside.right - edge, rules))
+    if elevation.openings.is_empty() { fail Misfit.no_room_for_end_studs }
+    fail Misfit.no_room_after(elevation.openings.size - 1, shortfall(inside.right - edge, rules))
   }
 
   pieces.append(solid_stretch(Area { ..inside, left: edge }, inside, rules))
@@ -399,9 +380,9 @@ fn opening_frame(
     every piece in result { is_in_bay(piece, hole, header, bay.top, rules) }
   }
 
-  if hole.top <= bay.bottom { fail Problem.opening_too_small(index) }
+  if hole.top <= bay.bottom { fail Misfit.too_low_for_jacks(index) }
   beam = Area { ..bay, bottom: hole.top, top: hole.top + header.depth }
-  if beam.top > bay.top { fail Problem.no_room_for_header(index, beam.top - bay.top) }
+  if beam.top > bay.top { fail Misfit.no_room_for_header(index, beam.top - bay.top) }
 
   var pieces = jacks(Area { ..bay, right: hole.left, top: hole.top }, header.jacks, rules)
   pieces.append(jacks(Area { ..bay, left: hole.right, top: hole.top }, header.jacks, rules))
@@ -484,37 +465,17 @@ fn below_window(index: Int, space: Area, rules: Rules) -> List<Piece> {
   }
 
   under_sill = Area { ..space, top: space.top - rules.thickness }
-  if under_sill.top < under_sill.bottom { fail Problem.no_room_for_sill(index) }
+  if under_sill.top < under_sill.bottom { fail Misfit.no_room_for_sill(index) }
   sill = board(:sill, Area { ..space, bottom: under_sill.top }, rules)
   if under_sill.top == under_sill.bottom { return [sill] }
 
-  if not studs.has_room(space.left, space.right, rules) { fail Problem.opening_too_small(index) }
+  if not studs.has_room(space.left, space.right, rules) {
+    fail Misfit.too_narrow_for_cripples(index)
+  }
+
   positions = studs.including_ends(space.left, space.right, rules)
   cripples = positions.map(left => upright(:cripple_below, left, under_sill, rules))
   proof uprights_are_lumber(cripples, positions, under_sill, rules)
 
   cripples + [sill]
-}
-
-pub fn Problem.explanation(self, wall: Wall, rules: Rules) -> Text {
-  match self {
-    :wall_too_short => "the wall is too short for a stud at each end"
-    :wall_too_low => "the wall is too low for studs between its plates"
-    :no_header(index) => "the crew's rules have no header as wide as {wall.opening_name(index)}"
-    :no_room_for_header(index, more) => "the header of {wall.opening_name(index)} needs {in_inches(more)} more room below the top plate"
-    :no_room_for_sill(index) => "the sill of {wall.opening_name(index)} has to be at least {in_inches(2 * rules.thickness)} high"
-    :opening_too_small(index) => "{wall.opening_name(index)} is too small to frame"
-    :no_room_before(0, more) => crowding(wall.opening_name(0), more, "the wall's left end")
-    :no_room_before(index, more) =>
-      crowding(wall.opening_name(index), more, wall.opening_name(index - 1))
-    :no_room_after(index, more) => crowding(wall.opening_name(index), more, "the wall's right end")
-    :longer_than_stock(piece) => "no {piece.lumber} in stock is long enough "
-      + "for a {piece.role.title} of {in_inches(piece.length())}"
-    :no_bottom_splice => "there's no place to splice the bottom plate"
-    :no_top_splice(layer) => "there's no place to splice top plate {layer + 1}"
-  }
-}
-
-fn crowding(opening: Str, more: Int, neighbor: Str) -> Text {
-  "for its jacks and king to fit, {opening} has to be {in_inches(more)} farther from {neighbor}"
 }

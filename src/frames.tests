@@ -1,3 +1,4 @@
+import ./lengths { in_inches }
 import ./sample_frames { explanation, frame_of }
 import ./sample_rules { amended, basic_rules, basic_with_stock }
 import ./samples { Sketch }

@@ -2,6 +2,7 @@
 import ./codes { Wall }
 import ./crew { Rules }
 import ./elevations { RoughOpening, is_described_by }
+import ./faults { Misfit, ShortStock }
 import ./frames { Frame }
 import ./old_tools { OldTools }
 
@@ -46,9 +47,14 @@ pub fn work_out(code: Str, rules: Rules) -> CheckedWall {
   }
 
   frame = frames.frame(elevation, rules) catch problem {
-    // Every other refusal comes before those about stock, even the old writer's.
-    if problem.is_about_stock() { _ = rewrite(wall) }
-    fail Refusal { explanation: problem.explanation(wall, rules) }
+    match problem {
+      Misfit(misfit) => fail Refusal { explanation: misfit.explanation(wall, rules) }
+      ShortStock(short) => {
+        // Every other refusal comes before those about stock, even the old writer's.
+        _ = rewrite(wall)
+        fail Refusal { explanation: short.explanation() }
+      }
+    }
   }
 
   rewritten_code = rewrite(wall)
