@@ -6,16 +6,17 @@
 import ./areas { Area, overlap }
 import ./bays
 import ./carpentry {
-  are_plain_boards, bay_right, ceiling_of, fit_stock, has_king, has_plate, has_post,
-  has_right_lumber, has_upright, is_clear_of_plates, is_filled, is_framed, is_framed_up_to,
-  is_in_place, is_on_wall, is_too_wide, is_within_limits, leave_no_gap, lie_apart, meets_lumber,
-  meets_opening, stand_across, stay_within, uprights_are_lumber,
+  are_plain_boards, bay_right, ceiling_of, fit_stock, has_king, has_post, has_right_lumber,
+  has_upright, is_clear_of_plates, is_filled, is_framed, is_framed_up_to, is_in_place, is_on_wall,
+  is_too_wide, is_within_limits, lie_apart, meets_lumber, meets_opening, stay_within,
+  uprights_are_lumber,
 }
 import ./crew { Rules }
 import ./elevations { Elevation }
 import ./faults { Misfit, ShortStock }
-import ./pieces { Piece, Role, board, upright }
-import ./splices
+import ./pieces { Piece, upright }
+import ./plates
+import ./splices { in_bottom_plate }
 import ./studs
 
 pub type Frame {
@@ -85,9 +86,14 @@ pub fn frame(elevation: Elevation, rules: Rules) -> Frame {
   check_lengths(middle, rules)
 
   // The bottom plate runs across doorways, to hold the wall together until it stands.
-  joints = splices.in_bottom_plate(elevation, middle, rules) else fail ShortStock.for_bottom_plate
-  bottom = plate(:bottom_plate, Area { ..inside, bottom: 0, top: inside.bottom }, joints, rules)
-  top = top_plates(Area { ..inside, bottom: inside.top, top: elevation.height }, middle, rules)
+  splices = in_bottom_plate(elevation, middle, rules) else fail ShortStock.for_bottom_plate
+  bottom =
+    plates.plate(:bottom_plate, Area { ..inside, bottom: 0, top: inside.bottom }, splices, rules)
+  top = plates.top_plates(
+    Area { ..inside, bottom: inside.top, top: elevation.height },
+    middle,
+    rules,
+  )
   prove every space: Area {
     if is_on_wall(space, elevation) and is_too_wide(space, rules) {
       meets_lumber(space, bottom + middle + top) or meets_opening(space, elevation.openings)
@@ -117,88 +123,6 @@ fn check_lengths(pieces: [Piece], rules: Rules) {
   if too_long.min_by(piece => (Int(piece.role), -piece.length())) is some(first) {
     fail ShortStock.for_piece(first)
   }
-}
-
-// Returns the pieces of one plate, which meet at these joints.
-fn plate(role: Role, strip: Area, joints: [Int], rules: Rules) -> List<Piece> {
-  require 0 == strip.left < strip.right and strip.height() == rules.thickness and role.is_plate()
-  proved require splices.suit_stock(joints, strip.right, rules)
-  claim stay_within(result, strip) and stand_across(result, role, strip)
-  claim are_plain_boards(result, rules) and lie_apart(result) and fit_stock(result, rules)
-  claim has_plate(result, role, strip.right, strip.bottom)
-  claim every space: Area {
-    if space.left < space.right and overlap(space, strip) { meets_lumber(space, result) }
-  }
-
-  claim every piece in result {
-    carpentry.is_whole_if_it_can_be(piece.area, strip.right, rules)
-      and (piece.area.left == 0 or joints.has(piece.area.left))
-  }
-
-  var pieces = List<Piece>(), left = strip.left
-  for index, right in joints {
-    invariant left == splices.start_of(index, joints)
-    invariant stay_within(pieces, Area { ..strip, right: left })
-      and stand_across(pieces, role, strip)
-    invariant are_plain_boards(pieces, rules) and lie_apart(pieces) and fit_stock(pieces, rules)
-
-    pieces.push(board(role, Area { ..strip, left, right }, rules))
-    left = right
-  }
-
-  pieces.push(board(role, Area { ..strip, left }, rules))
-  pieces
-}
-
-fn top_plates(region: Area, middle: [Piece], rules: Rules) -> List<Piece> {
-  require 0 == region.left < region.right and region.height() == rules.top_plates * rules.thickness
-  claim if succeeds {
-    stay_within(result, region) and leave_no_gap(result, region, rules)
-  }
-
-  claim if succeeds { are_plain_boards(result, rules) and lie_apart(result) }
-  claim if succeeds {
-    every layer in 0..rules.top_plates {
-      has_plate(result, :top_plate, region.right, region.bottom + layer * rules.thickness)
-    }
-  }
-
-  claim if succeeds {
-    every piece in result {
-      piece.role == :top_plate and carpentry.is_whole_if_it_can_be(piece.area, region.right, rules)
-    }
-  }
-
-  claim if succeeds {
-    fit_stock(result, rules) and carpentry.are_lapped(result, rules)
-  }
-
-  claim if succeeds {
-    every piece in result {
-      piece.area.left == 0
-        or carpentry.may_splice(piece.area.left, :cripple_above, middle, region.right, rules)
-    }
-  }
-
-  var pieces = List<Piece>(), bottom = region.bottom, joints = List<Int>()
-  for layer in 0..rules.top_plates {
-    invariant bottom == region.bottom + layer * rules.thickness
-    invariant stay_within(pieces, Area { ..region, top: bottom }) and lie_apart(pieces)
-    invariant leave_no_gap(pieces, Area { ..region, top: bottom }, rules)
-
-    // The joints are those of the plate that was laid last.
-    invariant every piece in pieces {
-      if piece.area.top == bottom and piece.area.left > 0 { joints.has(piece.area.left) }
-    }
-
-    joints = splices.in_top_plate(region.right, middle, joints, rules)
-      else fail ShortStock.for_top_plate(layer)
-    strip = Area { ..region, bottom, top: bottom + rules.thickness }
-    pieces.append(plate(:top_plate, strip, joints, rules))
-    bottom += rules.thickness
-  }
-
-  pieces
 }
 
 // Returns everything between the plates.

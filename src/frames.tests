@@ -6,7 +6,7 @@ import ./wall_limits { WallLimits }
 import ./walls
 
 // Lists the pieces in a role, each as its left face, its bottom, its width and its height.
-fn pieces_of(code: Str, role: Role) -> Text {
+fn pieces_of(code: Str, role: pieces.Role) -> Text {
   frame_of(code).pieces
     .filter(piece => piece.role == role)
     .map(piece => {
@@ -50,7 +50,10 @@ test "a king can be shared, or be the wall's end" {
 }
 
 test "a header or a sill that touches a plate has no cripples" {
-  expect pieces_of("64x96 | W24x84-1/2 S3 L20", each(Role.cripple_above, Role.cripple_below)) == ""
+  expect pieces_of(
+    "64x96 | W24x84-1/2 S3 L20",
+    each(pieces.Role.cripple_above, pieces.Role.cripple_below),
+  ) == ""
 }
 
 test "a wall that can't be framed is explained" {
