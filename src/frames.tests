@@ -1,4 +1,5 @@
 import ./lengths { in_inches }
+import ./pieces { Role }
 import ./sample_frames { explanation, frame_of }
 import ./sample_rules { amended, basic_rules, basic_with_stock }
 import ./samples { Sketch }
@@ -6,7 +7,7 @@ import ./wall_limits { WallLimits }
 import ./walls
 
 // Lists the pieces in a role, each as its left face, its bottom, its width and its height.
-fn pieces_of(code: Str, role: pieces.Role) -> Text {
+fn pieces_of(code: Str, role: Role) -> Text {
   frame_of(code).pieces
     .filter(piece => piece.role == role)
     .map(piece => {
@@ -50,10 +51,7 @@ test "a king can be shared, or be the wall's end" {
 }
 
 test "a header or a sill that touches a plate has no cripples" {
-  expect pieces_of(
-    "64x96 | W24x84-1/2 S3 L20",
-    each(pieces.Role.cripple_above, pieces.Role.cripple_below),
-  ) == ""
+  expect pieces_of("64x96 | W24x84-1/2 S3 L20", each(Role.cripple_above, Role.cripple_below)) == ""
 }
 
 test "a wall that can't be framed is explained" {

@@ -1,13 +1,28 @@
-// Lays a wall's plates, in pieces that meet at their splices.
+// Lays a wall's plates, in pieces that meet at their splices. Here `middle` is all that stands
+// between the plates.
 import ./areas { Area, overlap }
 import ./carpentry {
   are_lapped, are_plain_boards, fit_stock, has_plate, is_whole_if_it_can_be, leave_no_gap,
   lie_apart, may_splice, meets_lumber, stand_across, stay_within,
 }
 import ./crew { Rules }
+import ./elevations { Elevation }
 import ./faults { ShortStock }
 import ./pieces { Piece, Role, board }
-import ./splices { in_top_plate, start_of, suit_stock }
+import ./splices { in_bottom_plate, in_top_plate, start_of, suit_stock }
+
+// The bottom plate runs across doorways, to hold the wall together until it stands.
+pub fn bottom_plate(
+  strip: Area,
+  middle: [Piece],
+  elevation: Elevation,
+  rules: Rules,
+) -> List<Piece> {
+  require strip.right == elevation.length
+
+  splices = in_bottom_plate(elevation, middle, rules) else fail ShortStock.for_bottom_plate
+  plate(:bottom_plate, strip, splices, rules)
+}
 
 pub fn top_plates(region: Area, middle: [Piece], rules: Rules) -> List<Piece> {
   require 0 == region.left < region.right and region.height() == rules.top_plates * rules.thickness
@@ -59,7 +74,7 @@ pub fn top_plates(region: Area, middle: [Piece], rules: Rules) -> List<Piece> {
 }
 
 // Returns the pieces of one plate, which meet at these splices.
-pub fn plate(role: Role, strip: Area, splices: [Int], rules: Rules) -> List<Piece> {
+fn plate(role: Role, strip: Area, splices: [Int], rules: Rules) -> List<Piece> {
   require 0 == strip.left < strip.right and strip.height() == rules.thickness and role.is_plate()
   proved require suit_stock(splices, strip.right, rules)
   claim stay_within(result, strip) and stand_across(result, role, strip)

@@ -2,8 +2,8 @@
 import ./codes { Wall }
 import ./crew { Rules }
 import ./elevations { RoughOpening, is_described_by }
-import ./faults { Misfit, ShortStock }
 import ./frames { Frame }
+import ./infills
 import ./old_tools { OldTools }
 
 // A wall that's ready to be cut.
@@ -18,6 +18,8 @@ pub type CheckedWall {
 
 pub data Refusal { explanation: Text }
 
+fn refusal(take explanation: Text) -> Refusal { Refusal { explanation } }
+
 pub fn work_out(code: Str, rules: Rules) -> CheckedWall {
   // It's the wall that this code was read as, framed by these rules.
   claim if succeeds {
@@ -26,7 +28,7 @@ pub fn work_out(code: Str, rules: Rules) -> CheckedWall {
 
   // The frame depends on where the openings are, and not on which measurements put them there.
   claim if succeeds {
-    result.frame == frames.frame(elevations.resolve(result.wall), rules)
+    result.frame == frames.frame(infills.fill(elevations.resolve(result.wall), rules))
   }
 
   // The old reader was given the same code, and found the same openings.
@@ -36,60 +38,47 @@ pub fn work_out(code: Str, rules: Rules) -> CheckedWall {
     }
   }
 
-  wall = codes.parse(code) catch bad { fail Refusal { explanation: bad.explanation } }
-  elevation = elevations.resolve(wall) catch problem {
-    fail Refusal { explanation: problem.explanation(wall) }
-  }
-
+  // The first step that fails gives the explanation, so these keep the order in NOTES.md.
+  wall = codes.parse(code) catch bad { fail refusal(bad.explanation) }
+  elevation = elevations.resolve(wall) catch problem { fail refusal(problem.explanation(wall)) }
   compare_with_old_reader(code, wall, elevation.openings)
-  rules.limits.check(elevation) catch breach {
-    fail Refusal { explanation: breach.explanation(wall) }
-  }
-
-  frame = frames.frame(elevation, rules) catch problem {
-    match problem {
-      Misfit(misfit) => fail Refusal { explanation: misfit.explanation(wall, rules) }
-      ShortStock(short) => {
-        // Every other refusal comes before those about stock, even the old writer's.
-        _ = rewrite(wall)
-        fail Refusal { explanation: short.explanation() }
-      }
-    }
+  rules.limits.check(elevation) catch breach { fail refusal(breach.explanation(wall)) }
+  infill = infills.fill(elevation, rules) catch misfit {
+    fail refusal(misfit.explanation(wall, rules))
   }
 
   rewritten_code = rewrite(wall)
+  frame = frames.frame(infill) catch short { fail refusal(short.explanation()) }
   CheckedWall { wall, frame, rewritten_code }
 }
 
 fn compare_with_old_reader(code: Str, wall: Wall, ours: [RoughOpening]) {
   theirs = OldTools.read_dimensions(code) catch error {
-    fail Refusal { explanation: "the old reader refuses this code: {error.message}" }
+    fail refusal("the old reader refuses this code: {error.message}")
   }
 
   if theirs.size != ours.size {
     counted = theirs.size.with_noun("opening", "openings")
-    fail Refusal { explanation: "the old reader finds {counted}, and not {ours.size}" }
+    fail refusal("the old reader finds {counted}, and not {ours.size}")
   }
 
   for index, opening in ours {
     if theirs[index] != opening {
-      fail Refusal { explanation: "the old reader disagrees about {wall.opening_name(index)}" }
+      fail refusal("the old reader disagrees about {wall.opening_name(index)}")
     }
   }
 }
 
 fn rewrite(wall: Wall) -> Text {
   code = OldTools.write_code(wall) catch error {
-    fail Refusal { explanation: "the old writer refuses this wall: {error.message}" }
+    fail refusal("the old writer refuses this wall: {error.message}")
   }
 
   reread = codes.parse(code) catch bad {
-    fail Refusal { explanation: "the old writer's code can't be read: {bad.explanation}" }
+    fail refusal("the old writer's code can't be read: {bad.explanation}")
   }
 
-  if reread != wall {
-    fail Refusal { explanation: "the old writer changes this wall to `{code}`" }
-  }
+  if reread != wall { fail refusal("the old writer changes this wall to `{code}`") }
 
   code
 }

@@ -7,7 +7,7 @@ import ./samples { Sketch }
 // Returns the rewritten code, or the explanation.
 fn outcome(code: Str, rules_text: Str = basic_rules + height_limits) -> Text {
   rules = crew.parse(rules_text)
-  work_out(code, rules).rewritten_code catch refusal { refusal.explanation }
+  work_out(code, rules).rewritten_code catch refused { refused.explanation }
 }
 
 expect outcome("Café wall:192x97-2/16|D38x82-1/2 L24|W36x48 R46 P4' S34-1/2")
@@ -56,6 +56,12 @@ test "the old writer can't change a name or a measurement, however slightly" {
 
   OldTools.write_code.answer_next(changed)
   expect outcome(one_door) == "the old writer changes this wall to `{changed}`"
+}
+
+test "the old writer's refusal comes after a fault in the frame" {
+  with OldTools = BrokenTools { can_read: true } {
+    expect outcome("A: 2x96") == "the wall is too short for a stud at each end"
+  }
 }
 
 test "the old writer's refusal comes before one about stock" {
