@@ -6,9 +6,10 @@ import ./carpentry {
   is_plain_board, is_too_wide, leave_no_gap, lie_apart, meets_lumber, stand_across, stay_within,
   uprights_are_lumber,
 }
-import ./crew { Count, HeaderRule, Rules }
+import ./crew { HeaderRule, Rules }
 import ./faults { Misfit }
 import ./pieces { Piece, board, upright }
+import ./rule_values { Count }
 import ./studs
 
 // Fills the bay, apart from the hole itself.

@@ -1,15 +1,13 @@
 // The crew's framing rules, and the file that they're written in.
 import ./comments { has_content, is_blank_or_comment }
-import ./lengths { Extent, Length, foot, in_feet, in_inches }
+import ./lengths { Extent, Length, in_inches }
 import ./rule_lines { gives_header, gives_length, gives_lumber, gives_stock, gives_top_plates }
-import ./stocks { BoardLength, BoardLengths, PlateLap, Stock }
+import ./rule_values {
+  BoardLengths, Count, PlateLap, Spacing, parse_board_lengths, parse_count, parse_plate_lap,
+  parse_spacing,
+}
+import ./stocks { Stock }
 import ./wall_limits { WallLimits }
-
-// Anything more is taken for a slip, such as 16' for 16.
-const max_spacing = 4 * foot
-
-pub type Spacing = Extent where it <= max_spacing
-pub type Count = Int where 1 <= it <= 255
 
 pub data Rules {
   spacing: Spacing,  // between the centers of studs
@@ -175,10 +173,6 @@ fn missing(sample: Str) -> BadRules {
   BadRules { explanation: "a line like `{sample}` is missing" }
 }
 
-fn beyond_limit(requirement: Str, limit: Extent, word: Str) -> BadRules {
-  BadRules { explanation: "{requirement} {in_feet(limit)}, and `{word}` isn't" }
-}
-
 fn Draft.add(edit self, line: Str) {
   claim if succeeds { @follows(line) }
 
@@ -254,38 +248,7 @@ fn Draft.add_stock(edit self, lumber: Str, take boards: BoardLengths) {
   @boards[lumber] = boards
 }
 
-fn parse_spacing(word: Str) -> Spacing {
-  Spacing.of(lengths.parse_extent(word))
-    else fail beyond_limit("`spacing` has to be at most", max_spacing, word)
-}
-
-fn parse_plate_lap(word: Str) -> PlateLap {
-  PlateLap.of(lengths.parse(word))
-    else fail beyond_limit("`plate-lap` has to be at least", stocks.min_plate_lap, word)
-}
-
-fn parse_board_lengths(words: [Str]) -> BoardLengths {
-  claim if succeeds {
-    result.size == words.size and every i, length in result { rule_lines.spells(words[i], length) }
-  }
-
-  var boards = List<BoardLength>()
-  for word in words {
-    length = BoardLength.of(lengths.parse(word))
-      else fail beyond_limit("a stock length has to be at least", stocks.min_board_length, word)
-    if boards.has(length) { fail BadRules { explanation: "`{word}` repeats a length" } }
-    boards.push(length)
-  }
-
-  boards
-}
-
 fn set_once<T>(edit rule: T?, take value: T) {
   if rule is not none { fail BadRules { explanation: "this rule was already given" } }
   rule = value
-}
-
-fn parse_count(word: Str) -> Count {
-  if word.parse_digits(10) is some(number) and Count.of(number) is some(count) { return count }
-  fail BadRules { explanation: "`{word}` isn't a count from 1 to 255" }
 }

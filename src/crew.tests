@@ -1,3 +1,4 @@
+import ./lengths { foot, in_feet }
 import ./sample_rules {
   amended, basic_rules, basic_with_stock, commented_out, example_file, height_limits,
 }

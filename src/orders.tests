@@ -1,5 +1,6 @@
 import ./areas { Area }
 import ./pieces { Piece }
+import ./rule_values { BoardLength }
 
 const yard = 3 * lengths.foot
 
@@ -13,7 +14,7 @@ fn batches_for(pieces: [Int], boards: [Int], kerf: Int) -> List<Batch> {
   }
 
   var stock = Stock { boards: Map(), kerf: kerf * yard, plate_lap: yard }
-  stock.boards["2x4"] = boards.map(length => stocks.BoardLength(length * yard))
+  stock.boards["2x4"] = boards.map(length => BoardLength(length * yard))
   order(cut_list, stock)
 }
 

@@ -1,6 +1,7 @@
 // The pieces of lumber that make up a wall.
 import ./areas { Area }
-import ./crew { Count, Rules }
+import ./crew { Rules }
+import ./rule_values { Count }
 
 // A cut list has these in this order.
 pub table Role  | title: Str      | is_upright: Bool {

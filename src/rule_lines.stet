@@ -1,6 +1,7 @@
 // What each line of the crew's file means, for the claims on its reader. None of this runs.
-import ./crew { Count, HeaderRule }
+import ./crew { HeaderRule }
 import ./lengths { Extent }
+import ./rule_values { Count }
 
 pub spec fn gives_length(line: Str, name: Str, rule: Int?) -> Bool {
   line.words().list() is [first, word]

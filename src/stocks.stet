@@ -1,13 +1,6 @@
 // The boards that a crew can buy, and its rules for cutting and joining them.
-import ./lengths { Extent, Length, foot }
-
-// Anything less is taken for a slip, such as a space in 92-5/8 or a lap without its foot mark.
-pub const min_board_length = 3 * foot
-pub const min_plate_lap = foot
-
-pub type BoardLength = Extent where it >= min_board_length
-pub type BoardLengths = List<BoardLength> where not it.is_empty()
-pub type PlateLap = Extent where it >= min_plate_lap
+import ./lengths { Extent, Length }
+import ./rule_values { BoardLengths, PlateLap }
 
 pub data Stock {
   boards: Map<Text, BoardLengths>,  // by lumber, in the order of the `stock` lines
