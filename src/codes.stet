@@ -41,6 +41,7 @@ fn parse_wall(code: Str) -> Wall {
 }
 
 fn parse_size(word: Str) -> (Extent, Extent) {
+  // starts_with_size relies on this to stop at a colon.
   claim if succeeds { not word.has(':') }
 
   (across, some(up)) = word.cut('x')
@@ -110,14 +111,17 @@ pub fn mentions_wall(line: Str) -> Bool {
   false
 }
 
+const bar_or_colon = ascii_set("|:")
+
+// Whether the text, up to its first | or its end, reads as a wall's size.
 fn starts_with_size(text: Str) -> Bool {
   claim result == (parse_size(text.cut('|').0.trim()) returns _)
 
-  // A size has no colon, and looking past each one could take quadratic time.
-  (field, after_colon) = text.cut(':')
-  (size, after_bar) = field.cut('|')
-  if after_colon is not none and after_bar is none { return false }
-  _ = parse_size(size.trim()) catch _ { return false }
+  // A size has no colon, so the search for the | can give up at one. Otherwise a line of colons
+  // would be read to its end from each of them, which takes quadratic time.
+  end = text.find_in(bar_or_colon) else text.size
+  if text.get(end) == ':' { return false }
+  _ = parse_size(text[..end].trim()) catch _ { return false }
   true
 }
 

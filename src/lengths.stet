@@ -25,6 +25,7 @@ pub fn BadLength.explanation(self) -> Text { "`{@word}` {@fault.explanation}" }
 
 // Reads feet, inches or both, as in 8', 97-1/8, 1/2" or 8'-1-1/8".
 pub fn parse(word: Str) -> Length {
+  // The search for a wall in a comment relies on this to stop at a colon (codes.starts_with_size).
   claim if succeeds { not word.has(':') }
 
   sixteenths = parse_feet_and_inches(word) catch fault { fail BadLength { word, fault } }

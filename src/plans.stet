@@ -33,11 +33,11 @@ pub fn report(plan: Str, rules: Rules) -> Report {
     and result.framed + result.refused_lines.size
       == plan.lines().count(line => not is_blank_or_comment(line))
 
-  // No wall goes missing. Each code is tried, or is refused because it may have wrapped, and a
-  // comment that could be read as a wall is listed as skipped.
+  // No wall goes missing. Each code is tried, or is refused because it may have wrapped.
   claim every index in 0..plan.lines().size { is_accounted_for(plan.lines(), index, result) }
 
-  // The lines listed as skipped are exactly the comments that have a wall's size after a colon.
+  // The lines listed as skipped are exactly the comments that have a wall's size after a colon. By
+  // the claims on codes.mentions_wall, those include any that could be read as a whole wall.
   claim every number: Int {
     result.skipped_lines.has(number) == may_hide_wall(plan.lines(), number - 1)
   }
@@ -146,17 +146,15 @@ spec fn may_hide_wall(lines: [Str], index: Int) -> Bool {
 }
 
 spec fn is_accounted_for(lines: [Str], index: Int, done: Report) -> Bool {
-  line = lines[index]
-  number = index + 1
-  code = line.trim()
-  if is_blank_or_comment(line) {
-    if codes.parse(code) returns _ { done.skipped_lines.has(number) }
-  } else if may_have_wrapped(lines, index) {
-    done.refused_lines.has(number)
-  } else {
-    (any walls.work_out(tried, _) returned _ { tried == code })
-      or (done.refused_lines.has(number) and any walls.work_out(tried, _) failed { tried == code })
-  }
+  code = lines[index].trim()
+  is_refused = done.refused_lines.has(index + 1)
+  is_blank_or_comment(lines[index])
+    or if may_have_wrapped(lines, index) {
+      is_refused
+    } else {
+      (any walls.work_out(tried, _) returned _ { tried == code })
+        or (is_refused and any walls.work_out(tried, _) failed { tried == code })
+    }
 }
 
 // Counts the boards in the walls that have been worked out, and not refused.
