@@ -1,22 +1,85 @@
 # wallcode
 
-Turns the wall codes in a house's plan into tape marks and cut lists for a volunteer crew. It takes
-over from the older Python reader in legacy/wallcodes.py, which it still calls to check every
-opening, and whose writer rewrites each code in its standard spelling.
+wallcode is a command for volunteer crews that frame houses. A house's plan describes each wall in
+one coded line. The command reads those lines and the crew's framing rules, and prints where to mark
+the plates, which pieces to cut and which boards to buy.
 
-Build it with `stet build`, which needs Python 3.11 or later and a C compiler. Keep the folder
-tmp/main.foreign beside the program.
+It takes over from the older Python reader in legacy/wallcodes.py. It still calls that reader to
+check every opening, and the old writer to put each code in its standard spelling.
+
+The main rules of framing are [proved](#whats-proved). For example, no stud passes through an
+opening, and a wall whose measurements contradict each other is never framed. Reading the files and
+printing the sheets are [only tested](#whats-only-tested).
+
+## Framing a wall
+Build the program with `stet build`, which needs Python 3.11 or later and a C compiler. It writes
+tmp/main, and a folder tmp/main.foreign that has to stay beside it.
+
+This wall is 4' long and 97-1/8" high, and has a 30" by 80" door that's 9" from its left end:
+
+    $ echo "Hall: 4'x97-1/8 | D30x80 L9" | tmp/main --rules examples/crew.rules
+    == Line 1 ==
+    Hall: 4'x8'1-1/8" | D2'6"x6'8" L9"
+
+    Rough openings, which the old reader agrees with
+              left  right  bottom  top
+      door 1  9"    39"    0"      80"
+
+    Tape marks: hook the left end, and stand each piece to the right of its mark
+      0"       0"         stud
+      6"       6"         king
+      7-1/2"   7-1/2"     jack
+      15-1/4"  1'3-1/4"   cripple above
+      31-1/4"  2'7-1/4"   cripple above
+      39"      3'3"       jack
+      40-1/2"  3'4-1/2"   king
+      46-1/2"  3'10-1/2"  stud
+
+    Cut list
+      1  2x4  48"      4'        bottom plate
+      2  2x4  48"      4'        top plate
+      2  2x4  92-5/8"  7'8-5/8"  stud
+      2  2x4  92-5/8"  7'8-5/8"  king
+      2  2x4  78-1/2"  6'6-1/2"  jack
+      2  2x6  33"      2'9"      header
+      2  2x4  8-5/8"   8-5/8"    cripple above
+
+    Once the wall stands, saw out the bottom plate from 9" to 39" for door 1.
+
+    == Lumber order ==
+    Boards to buy
+      2  2x4  192"     16'
+      4  2x4  92-5/8"  7'8-5/8"
+      1  2x6  96"      8'
+
+    Cut from each board
+      1  2x4  16'       2 at 78-1/2", 2 at 8-5/8"
+      1  2x4  16'       3 at 48"
+      4  2x4  7'8-5/8"  1 at 92-5/8"
+      1  2x6  8'        2 at 33"
+
+The words on a sheet are a carpenter's:
+- The *plates* are the level boards along the bottom and the top of a wall, and *studs* stand
+  between them.
+- A *rough opening* is the hole for a door or a window. A *header* is the beam over it, and a *sill*
+  is the board under a window.
+- A *king* is the full-height stud on each side of an opening.
+- A *jack* is a shorter stud that stands just inside a king, and holds up one end of the header.
+- A *cripple* is a short stud above a header or below a sill.
+
+The bottom plate is cut to run across each door, and each window with `S0`. The sheet says where to
+saw that part out once the wall stands.
+
+## Framing a house
+Name the plan's file after the rules. The file is never changed.
 
     tmp/main --rules examples/crew.rules examples/house.plan
 
-Each wall gets its rewritten code, its rough openings, its tape marks and its cut list. Then, for
-each door and each window with `S0`, a line says where to saw out the bottom plate once the wall
-stands. The cut list still includes that part of the plate. A total follows the walls, and if the
-rules give the crew's stock, a lumber order comes last.
+Each wall gets a sheet like the one above, and a total follows them. If the rules give the crew's
+stock, one lumber order for all the walls comes last.
 
 A wall that can't be read, resolved or framed gets an explanation instead, and is left out of the
-total and the order. The plan's file is never changed. Without one, the program reads standard
-input:
+total and the order:
 
     $ echo 'Porch: 96x96 | D30x80 L10 R55' | tmp/main --rules examples/crew.rules
     == Line 1 ==
@@ -25,9 +88,14 @@ input:
     NO CUT LIST: the measurements of door 1 disagree by 1": L10" puts its left edge at 10", but R55" puts its left edge at 11"
     wallcode: no cut list for the wall on line 1
 
-It exits with 1 if any wall has no cut list, 2 if the options, the rules or the plan's file can't be
-used, and 3 if the output couldn't be written. A closed pipe, as after `| head`, ends it quietly
-with 141.
+| Exit code | What it means |
+|-|-|
+| 0 | Every wall has a cut list. |
+| 1 | At least one wall has no cut list. |
+| 2 | The options, the rules or the plan can't be used. |
+| 3 | The output couldn't be written. |
+| 101 | The Python process was lost during the run, so no sheets were printed. |
+| 141 | The output's pipe was closed, as after `\| head`. There's no message. |
 
 ## Wall codes
 A plan has one wall on each line. There and in the rules, lines that begin with `#` are comments.
@@ -73,7 +141,8 @@ an opening's size. A missing foot mark in a wall's length or in a measurement ma
 `A: 16x8'` is framed 16" long.
 
 ## The crew's rules
-There are no defaults. examples/crew.rules is a sample, and isn't structural advice.
+The rules are in a file, one to a line, and none has a default. examples/crew.rules is a sample, and
+isn't structural advice.
 
 | Line | What it gives |
 |-|-|
@@ -144,8 +213,8 @@ wall's frame depends only on its size, its placed openings and the rules.
 **For every wall that's framed,** under any rules:
 - It has the size and the openings that were read from its code, and every measurement is exactly
   true of it. So a wall whose measurements contradict each other is never framed.
-- Its height is within the crew's `lowest-wall` and `tallest-wall`, where the rules give them. That
-  its length is within `longest-wall` is only tested.
+- Its length is within the crew's `longest-wall`, and its height is within `lowest-wall` and
+  `tallest-wall`, where the rules give them.
 - No opening is narrower or lower than the crew's `smallest-opening`, if the rules give one.
 - No stud or other piece passes through an opening. The one exception is the bottom plate, which
   runs across an opening that reaches the floor, and is sawn out once the wall stands.
@@ -183,10 +252,12 @@ one order if the rules give stock and a wall is framed, and otherwise none.
 **A refused wall** gets no sheet, adds nothing to the total or the order, and makes the run fail.
 
 ## What's checked on every run
-The old reader finds the same openings, and the rewritten code reads back as the same wall. A wall
-that fails either check is refused, and it's proved that no framed wall skips them.
+The program checks that the old reader finds the same openings, and that the rewritten code reads
+back as the same wall. A wall that fails either check is refused, and it's proved that no framed
+wall skips them.
 
 ## What's only tested
+These are checked by tests, and aren't proved:
 - Reading and writing lengths, which are whole numbers of sixteenths throughout. Every mark on a
   100-foot tape is tried.
 - Loading the plan and the rules, finding where their lines end, and reading codes.
@@ -195,6 +266,7 @@ that fails either check is refused, and it's proved that no framed wall skips th
   list and order are then printed.
 - That the rules are refused if they repeat a rule, a `stock` line or a stock length, or if
   `lowest-wall` is above `tallest-wall`.
+- Which explanation a wall gets if it has several faults.
 - That each splice is at the farthest allowed place, and is in a doorway only as a last resort.
 - Which pieces share a board, and that it's bought at the shortest length that they fit.
 - All that's printed: the openings, the tape marks, the splices, the cut lists, the lines about
@@ -207,4 +279,5 @@ half of them with stock, and checks that the built program refuses the same wall
 prints the same marks, splices, boards, places to saw, total and order for the rest.
 test/large_plan.py does that for a plan of 2,000 good walls under the sample rules, with their stock
 and without. The model follows this page and NOTES.md, so it would share a mistake in them.
-test/large_order.py checks that an order for 20,000 walls takes only seconds.
+test/large_order.py checks that an order for 20,000 walls takes only seconds, and test/readme.py
+that this page's examples print what's shown.
