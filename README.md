@@ -71,7 +71,7 @@ The bottom plate is cut to run across each door, and each window with `S0`. The 
 saw that part out once the wall stands.
 
 ## Framing a house
-Name the plan's file after the rules. The file is never changed.
+To read the plan from a file, add its path to the command. The file is never changed.
 
     tmp/main --rules examples/crew.rules examples/house.plan
 
